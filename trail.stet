@@ -1,0 +1,66 @@
+// The store's values, and the trail of old values that can restore them. This module works with
+// positions, and leaves it to the store to check handles.
+//
+// The trail is divided into levels, one for each open checkpoint. Each slot remembers where on the
+// trail it was last saved, so one comparison shows whether the innermost level has saved it yet.
+
+// Stands for a position on the trail, where there's no save to point to. It's before every level.
+const unsaved = -1
+
+pub data Slot<V: Owned> { id: Int, value: V, saved_at: Int = unsaved }
+
+pub data Slots<T: Owned> { cells: List<Slot<T>> }
+
+// A slot's position, and the value that it had.
+pub type OldValue<T: Owned> = cell(Size, T)
+
+// `previous` is where the same slot was saved before, which is in an outer level.
+pub data Save<T: Owned> { old_value: OldValue<T>, previous: Int }
+
+// A level's saves run from `start` to the next level's start. It also knows how many cells there
+// were when it opened, so that it can remove the newer ones.
+pub data Level { id: Int, start: Size, cell_count: Size }
+
+pub type Trail<T: Owned> {
+  pub readonly slots: Slots<T>,
+  pub readonly saves: List<Save<T>>,
+  pub readonly levels: List<Level>,
+}
+
+pub fn Trail.new() -> Trail<T> { Trail { slots: Slots { cells: [] }, saves: [], levels: [] } }
+
+pub fn Trail.add_cell(edit self, id: Int, take value: T) { @slots.cells.push(Slot { id, value }) }
+
+pub fn Trail.set_cell(edit self, index: Size, take value: T) {
+  previous = @slots.cells[index].saved_at
+  replaced = replace(edit @slots.cells[index].value, value)
+  if @needs_save(previous) {
+    @slots.cells[index].saved_at = @saves.size
+    @saves.push(Save { old_value: :cell(index, replaced), previous })
+  }
+}
+
+// Whether a slot that was last saved at this position has to be saved before it changes.
+fn Trail.needs_save(self, saved_at: Int) -> Bool {
+  @levels.last() is some(level) and saved_at < level.start
+}
+
+pub fn Trail.open_level(edit self, id: Int) {
+  @levels.push(Level { id, start: @saves.size, cell_count: @slots.cells.size })
+}
+
+// Closes the innermost level, and restores the slots to what they were when it opened.
+pub fn Trail.undo_level(edit self) {
+  level = @levels.pop() else panic("the store checks that a level is open")
+  while @saves.size > level.start { @slots.restore(@saves.remove(@saves.size - 1)) }
+  @slots.cells.truncate(level.cell_count)
+}
+
+fn Slots.restore(edit self, take save: Save<T>) {
+  match take save.old_value {
+    :cell(index, value) => {
+      @cells[index].value = value
+      @cells[index].saved_at = save.previous
+    }
+  }
+}
