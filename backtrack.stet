@@ -1,5 +1,5 @@
 // Cells that share one undo trail, with nested checkpoints. Set a checkpoint, try something, and
-// then take the changes back, in time proportional to what changed.
+// then keep the changes or take them back, in time proportional to what changed.
 //
 // A handle or a checkpoint belongs to the store that made it, and to later copies of that store.
 
@@ -13,7 +13,7 @@ import ./trail { Trail }
 // Refers to one value in a store.
 pub type Cell<T> { index: Size, id: Int }
 
-// A point that a store can return to. It's open until it's rolled back.
+// A point that a store can return to. It's open until it's committed or rolled back.
 pub type Checkpoint { index: Size, id: Int }
 
 // The handle was made after a checkpoint that has since been rolled back.
@@ -52,6 +52,13 @@ pub fn Store.checkpoint(edit self) -> Checkpoint {
 pub fn Store.rollback(edit self, checkpoint: Checkpoint) fails ClosedCheckpoint {
   if not @is_open(checkpoint) { fail ClosedCheckpoint {} }
   while @depth() > checkpoint.index { @trail.undo_level() }
+}
+
+// Keeps what has changed since the checkpoint, though an outer one can still take it back. It
+// closes the checkpoint, and any that are inside it.
+pub fn Store.commit(edit self, checkpoint: Checkpoint) fails ClosedCheckpoint {
+  if not @is_open(checkpoint) { fail ClosedCheckpoint {} }
+  while @depth() > checkpoint.index { @trail.merge_level() }
 }
 
 pub fn Store.is_open(self, checkpoint: Checkpoint) -> Bool {

@@ -64,3 +64,61 @@ test "a cell is saved once per level, even if inner levels come and go" {
 
   expect store.trail_size() == 1
 }
+
+test "an outer checkpoint can take back what an inner one committed" {
+  var store = Store<Text>.new()
+  name = store.new_cell("first")
+  outer = store.checkpoint()
+  inner = store.checkpoint()
+  store.set(name, "second")
+  made_inside = store.new_cell("new")
+  store.commit(inner)
+  expect store.get(name) == "second" and store.get(made_inside) == "new"
+  expect store.commit(inner) fails ClosedCheckpoint {}
+  expect store.rollback(inner) fails ClosedCheckpoint {}
+  store.rollback(outer)
+  expect store.get(name) == "first" and not store.has_cell(made_inside)
+}
+
+test "committing the outermost checkpoint empties the trail, and the next one saves afresh" {
+  var store = Store<Int>.new()
+  cell = store.new_cell(1)
+  outer = store.checkpoint()
+  store.set(cell, 2)
+  inner = store.checkpoint()
+  store.set(cell, 3)
+  store.commit(outer)
+  expect store.trail_size() == 0 and not store.is_open(inner)
+
+  later = store.checkpoint()
+  store.set(cell, 4)
+  store.rollback(later)
+  expect store.get(cell) == 3
+}
+
+// Each number has a bit for each cell that a level writes, so this tries every overlap of two
+// levels, with either as the larger.
+test "a commit leaves one save for each cell that either level wrote" {
+  outer_writes = u8(each(0..16))
+  inner_writes = u8(each(0..16))
+  var store = Store<Int>.new(), cells = List<Cell<Int>>()
+  for n in 0..4 { cells.push(store.new_cell(n)) }
+
+  outer = store.checkpoint()
+  write_some(edit store, cells, outer_writes)
+  inner = store.checkpoint()
+  write_some(edit store, cells, inner_writes)
+  store.commit(inner)
+  expect store.trail_size() == (outer_writes | inner_writes).count_ones()
+
+  write_some(edit store, cells, 15)
+  expect store.trail_size() == 4
+  store.rollback(outer)
+  expect cells.map(cell => store.get(cell)) == [0, 1, 2, 3]
+}
+
+fn write_some(edit store: Store<Int>, cells: [Cell<Int>], bits: u8) {
+  for n, cell in cells {
+    if (bits >> n) & 1 == 1 { store.set(cell, store.get(cell) + 10) }
+  }
+}

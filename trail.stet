@@ -3,6 +3,7 @@
 //
 // The trail is divided into levels, one for each open checkpoint. Each slot remembers where on the
 // trail it was last saved, so one comparison shows whether the innermost level has saved it yet.
+// A level has at most one save for each slot, so the order of its saves doesn't matter.
 
 // Stands for a position on the trail, where there's no save to point to. It's before every level.
 const unsaved = -1
@@ -10,6 +11,9 @@ const unsaved = -1
 pub data Slot<V: Owned> { id: Int, value: V, saved_at: Int = unsaved }
 
 pub data Slots<T: Owned> { cells: List<Slot<T>> }
+
+// Says which slot is meant.
+type Place = cell(Size)
 
 // A slot's position, and the value that it had.
 pub type OldValue<T: Owned> = cell(Size, T)
@@ -54,6 +58,54 @@ pub fn Trail.undo_level(edit self) {
   level = @levels.pop() else panic("the store checks that a level is open")
   while @saves.size > level.start { @slots.restore(@saves.remove(@saves.size - 1)) }
   @slots.cells.truncate(level.cell_count)
+}
+
+// Closes the innermost level, and hands its saves to the level around it. Where both have saved a
+// slot, only the outer one's save is kept.
+pub fn Trail.merge_level(edit self) {
+  inner = @levels.pop() else panic("the store checks that a level is open")
+  outer = @levels.last() else {
+    while @saves.size > 0 { @discard(@saves.size - 1) }
+    return
+  }
+
+  // Either level can be searched for the slots that they share. Always choosing the smaller keeps
+  // a deep nest of commits from going over the same saves at every level.
+  if @saves.size - inner.start <= inner.start - outer.start {
+    for at in reverse inner.start..@saves.size {
+      if @saves[at].previous >= outer.start { @discard(at) }
+    }
+  } else {
+    for at in outer.start..inner.start {
+      latest = @slots.saved_at(@saves[at].place())
+      if latest >= inner.start { @discard(latest) }
+    }
+  }
+}
+
+// Drops a save from the level that's being merged, and moves the last save into the gap.
+fn Trail.discard(edit self, at: Size) {
+  save = @saves.swap_remove(at)
+  @slots.set_saved_at(save.place(), save.previous)
+  if at < @saves.size { @slots.set_saved_at(@saves[at].place(), at) }
+}
+
+fn Save.place(self) -> Place {
+  match @old_value {
+    :cell(index, _) => :cell(index)
+  }
+}
+
+fn Slots.saved_at(self, place: Place) -> Int {
+  match place {
+    :cell(index) => @cells[index].saved_at
+  }
+}
+
+fn Slots.set_saved_at(edit self, place: Place, at: Int) {
+  match place {
+    :cell(index) => @cells[index].saved_at = at
+  }
 }
 
 fn Slots.restore(edit self, take save: Save<T>) {
