@@ -1,5 +1,5 @@
-// Cells that share one undo trail, with nested checkpoints. Set a checkpoint, try something, and
-// then keep the changes or take them back, in time proportional to what changed.
+// Cells and counters that share one undo trail, with nested checkpoints. Set a checkpoint, try
+// something, and then keep the changes or take them back, in time proportional to what changed.
 //
 // A handle or a checkpoint belongs to the store that made it, and to later copies of that store.
 
@@ -13,6 +13,9 @@ import ./trail { Trail }
 // Refers to one value in a store.
 pub type Cell<T> { index: Size, id: Int }
 
+// Refers to an Int in a store, whatever type its cells hold.
+pub type Counter { index: Size, id: Int }
+
 // A point that a store can return to. It's open until it's committed or rolled back.
 pub type Checkpoint { index: Size, id: Int }
 
@@ -22,6 +25,9 @@ pub data StaleHandle {}
 // The checkpoint, or one around it, has already been closed.
 pub data ClosedCheckpoint {}
 
+// A counter's new value wouldn't fit in an Int.
+pub data Overflow {}
+
 StaleHandle is Shown {
   fn text(self) -> Text { "the handle refers to something that a rollback removed" }
 }
@@ -30,7 +36,11 @@ ClosedCheckpoint is Shown {
   fn text(self) -> Text { "the checkpoint is already closed" }
 }
 
-// Owns cells that hold a T. To hold several kinds of value, make T a variant.
+Overflow is Shown {
+  fn text(self) -> Text { "the counter would overflow" }
+}
+
+// Owns counters, and cells that hold a T. To hold several kinds of value, make T a variant.
 pub type Store<T: Owned> { trail: Trail<T>, next_id: Int }
 
 pub fn Store.new() -> Store<T> { Store { trail: Trail<T>.new(), next_id: 0 } }
@@ -91,4 +101,31 @@ pub fn Store.get(self, cell: Cell<T>) -> read T fails StaleHandle {
 pub fn Store.set(edit self, cell: Cell<T>, take value: T) fails StaleHandle {
   if not @has_cell(cell) { fail StaleHandle {} }
   @trail.set_cell(cell.index, value)
+}
+
+pub fn Store.new_counter(edit self, start: Int = 0) -> Counter {
+  counter = Counter { index: @trail.slots.counters.size, id: @new_id() }
+  @trail.add_counter(counter.id, start)
+  counter
+}
+
+// Whether the counter is still there, or was removed by a rollback.
+pub fn Store.has_counter(self, counter: Counter) -> Bool {
+  @trail.slots.counters.get(counter.index) is some(slot) and slot.id == counter.id
+}
+
+pub fn Store.count(self, counter: Counter) -> Int fails StaleHandle {
+  if not @has_counter(counter) { fail StaleHandle {} }
+  @trail.slots.counters[counter.index].value
+}
+
+pub fn Store.set_count(edit self, counter: Counter, count: Int) fails StaleHandle {
+  if not @has_counter(counter) { fail StaleHandle {} }
+  @trail.set_counter(counter.index, count)
+}
+
+// Adds to a counter. The amount may be negative.
+pub fn Store.add(edit self, counter: Counter, amount: Int) fails StaleHandle | Overflow {
+  total = @count(counter).checked_add(amount) else fail Overflow {}
+  @trail.set_counter(counter.index, total)
 }

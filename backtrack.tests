@@ -122,3 +122,38 @@ fn write_some(edit store: Store<Int>, cells: [Cell<Int>], bits: u8) {
     if (bits >> n) & 1 == 1 { store.set(cell, store.get(cell) + 10) }
   }
 }
+
+test "a counter shares the trail with cells, and is saved once" {
+  var store = Store<Text>.new()
+  name = store.new_cell("first")
+  total = store.new_counter(5)
+  checkpoint = store.checkpoint()
+  store.set(name, "second")
+  store.set_count(total, 10)
+  store.add(total, -3)
+  expect store.count(total) == 7 and store.trail_size() == 2
+  store.rollback(checkpoint)
+  expect store.count(total) == 5 and store.get(name) == "first"
+}
+
+test "an overflow is refused, and changes nothing" {
+  (limit, step) = each((Int.max_value(), 1), (Int.min_value(), -1))
+  var store = Store<Text>.new()
+  counter = store.new_counter(limit - step)
+  store.add(counter, step)
+  _ = store.checkpoint()
+  expect store.add(counter, step) fails Overflow {}
+  expect store.count(counter) == limit and store.trail_size() == 0
+}
+
+test "a removed counter isn't mistaken for the one that takes its place" {
+  var store = Store<Text>.new()
+  checkpoint = store.checkpoint()
+  removed = store.new_counter()
+  store.rollback(checkpoint)
+  newer = store.new_counter()
+  expect store.count(removed) fails StaleHandle {}
+  expect store.set_count(removed, 1) fails StaleHandle {}
+  expect store.add(removed, 1) fails StaleHandle {}
+  expect store.count(newer) == 0
+}

@@ -10,20 +10,20 @@ const unsaved = -1
 
 pub data Slot<V: Owned> { id: Int, value: V, saved_at: Int = unsaved }
 
-pub data Slots<T: Owned> { cells: List<Slot<T>> }
+pub data Slots<T: Owned> { cells: List<Slot<T>>, counters: List<Slot<Int>> }
 
 // Says which slot is meant.
-type Place = cell(Size)
+type Place = cell(Size) | counter(Size)
 
 // A slot's position, and the value that it had.
-pub type OldValue<T: Owned> = cell(Size, T)
+pub type OldValue<T: Owned> = cell(Size, T) | counter(Size, Int)
 
 // `previous` is where the same slot was saved before, which is in an outer level.
 pub data Save<T: Owned> { old_value: OldValue<T>, previous: Int }
 
-// A level's saves run from `start` to the next level's start. It also knows how many cells there
-// were when it opened, so that it can remove the newer ones.
-pub data Level { id: Int, start: Size, cell_count: Size }
+// A level's saves run from `start` to the next level's start. It also knows how many of each
+// thing there were when it opened, so that it can remove the newer ones.
+pub data Level { id: Int, start: Size, cell_count: Size, counter_count: Size }
 
 pub type Trail<T: Owned> {
   pub readonly slots: Slots<T>,
@@ -31,7 +31,9 @@ pub type Trail<T: Owned> {
   pub readonly levels: List<Level>,
 }
 
-pub fn Trail.new() -> Trail<T> { Trail { slots: Slots { cells: [] }, saves: [], levels: [] } }
+pub fn Trail.new() -> Trail<T> {
+  Trail { slots: Slots { cells: [], counters: [] }, saves: [], levels: [] }
+}
 
 pub fn Trail.add_cell(edit self, id: Int, take value: T) { @slots.cells.push(Slot { id, value }) }
 
@@ -44,13 +46,31 @@ pub fn Trail.set_cell(edit self, index: Size, take value: T) {
   }
 }
 
+pub fn Trail.add_counter(edit self, id: Int, value: Int) {
+  @slots.counters.push(Slot { id, value })
+}
+
+pub fn Trail.set_counter(edit self, index: Size, value: Int) {
+  previous = @slots.counters[index].saved_at
+  replaced = replace(edit @slots.counters[index].value, value)
+  if @needs_save(previous) {
+    @slots.counters[index].saved_at = @saves.size
+    @saves.push(Save { old_value: :counter(index, replaced), previous })
+  }
+}
+
 // Whether a slot that was last saved at this position has to be saved before it changes.
 fn Trail.needs_save(self, saved_at: Int) -> Bool {
   @levels.last() is some(level) and saved_at < level.start
 }
 
 pub fn Trail.open_level(edit self, id: Int) {
-  @levels.push(Level { id, start: @saves.size, cell_count: @slots.cells.size })
+  @levels.push(Level {
+    id,
+    start: @saves.size,
+    cell_count: @slots.cells.size,
+    counter_count: @slots.counters.size,
+  })
 }
 
 // Closes the innermost level, and restores the slots to what they were when it opened.
@@ -58,6 +78,7 @@ pub fn Trail.undo_level(edit self) {
   level = @levels.pop() else panic("the store checks that a level is open")
   while @saves.size > level.start { @slots.restore(@saves.remove(@saves.size - 1)) }
   @slots.cells.truncate(level.cell_count)
+  @slots.counters.truncate(level.counter_count)
 }
 
 // Closes the innermost level, and hands its saves to the level around it. Where both have saved a
@@ -93,18 +114,21 @@ fn Trail.discard(edit self, at: Size) {
 fn Save.place(self) -> Place {
   match @old_value {
     :cell(index, _) => :cell(index)
+    :counter(index, _) => :counter(index)
   }
 }
 
 fn Slots.saved_at(self, place: Place) -> Int {
   match place {
     :cell(index) => @cells[index].saved_at
+    :counter(index) => @counters[index].saved_at
   }
 }
 
 fn Slots.set_saved_at(edit self, place: Place, at: Int) {
   match place {
     :cell(index) => @cells[index].saved_at = at
+    :counter(index) => @counters[index].saved_at = at
   }
 }
 
@@ -113,6 +137,10 @@ fn Slots.restore(edit self, take save: Save<T>) {
     :cell(index, value) => {
       @cells[index].value = value
       @cells[index].saved_at = save.previous
+    }
+    :counter(index, value) => {
+      @counters[index].value = value
+      @counters[index].saved_at = save.previous
     }
   }
 }
