@@ -1,5 +1,5 @@
-// Cells and counters that share one undo trail, with nested checkpoints. Set a checkpoint, try
-// something, and then keep the changes or take them back, in time proportional to what changed.
+// Cells, counters and stacks that share one undo trail, with nested checkpoints. Set a checkpoint,
+// try something, and then keep the changes or take them back, in time proportional to what changed.
 //
 // A handle or a checkpoint belongs to the store that made it, and to later copies of that store.
 
@@ -15,6 +15,9 @@ pub type Cell<T> { index: Size, id: Int }
 
 // Refers to an Int in a store, whatever type its cells hold.
 pub type Counter { index: Size, id: Int }
+
+// Refers to a stack of values in a store.
+pub type Stack<T> { index: Size, id: Int }
 
 // A point that a store can return to. It's open until it's committed or rolled back.
 pub type Checkpoint { index: Size, id: Int }
@@ -40,7 +43,8 @@ Overflow is Shown {
   fn text(self) -> Text { "the counter would overflow" }
 }
 
-// Owns counters, and cells that hold a T. To hold several kinds of value, make T a variant.
+// Owns counters, and cells and stacks that hold a T. To hold several kinds of value, make T a
+// variant.
 pub type Store<T: Owned> { trail: Trail<T>, next_id: Int }
 
 pub fn Store.new() -> Store<T> { Store { trail: Trail<T>.new(), next_id: 0 } }
@@ -128,4 +132,62 @@ pub fn Store.set_count(edit self, counter: Counter, count: Int) fails StaleHandl
 pub fn Store.add(edit self, counter: Counter, amount: Int) fails StaleHandle | Overflow {
   total = @count(counter).checked_add(amount) else fail Overflow {}
   @trail.set_counter(counter.index, total)
+}
+
+// Makes an empty stack.
+pub fn Store.new_stack(edit self) -> Stack<T> {
+  stack = Stack<T> { index: @trail.slots.stacks.size, id: @new_id() }
+  @trail.add_stack(stack.id)
+  stack
+}
+
+// Whether the stack is still there, or was removed by a rollback.
+pub fn Store.has_stack(self, stack: Stack<T>) -> Bool {
+  @trail.slots.stacks.get(stack.index) is some(slots) and slots.id == stack.id
+}
+
+// How many items the stack has.
+pub fn Store.size(self, stack: Stack<T>) -> Size fails StaleHandle {
+  if not @has_stack(stack) { fail StaleHandle {} }
+  @trail.slots.stacks[stack.index].size
+}
+
+// Returns the item at a position, without copying it, or none if there's none there. The bottom
+// item is at 0.
+pub fn Store.item(self, stack: Stack<T>, position: Int) -> read T? fails StaleHandle {
+  if not @has_stack(stack) { fail StaleHandle {} }
+  slot = try @trail.slots.stacks[stack.index].slots.get(position)
+  try slot.item
+}
+
+// Returns the top item, without copying it, or none if the stack is empty.
+pub fn Store.top(self, stack: Stack<T>) -> read T? fails StaleHandle {
+  @item(stack, @size(stack) - 1)
+}
+
+// Returns a copy of all the items, from the bottom to the top.
+pub fn Store.items<T: Owned + Copy>(self, stack: Stack<T>) -> List<T> fails StaleHandle {
+  var items = List<T>()
+  for position in 0..@size(stack) {
+    items.push(@item(stack, position) else panic("a stack has no gaps"))
+  }
+
+  items
+}
+
+pub fn Store.push(edit self, stack: Stack<T>, take item: T) fails StaleHandle {
+  if not @has_stack(stack) { fail StaleHandle {} }
+  @trail.push(stack.index, item)
+}
+
+// Removes the top item and returns it, or returns none if the stack is empty. The item is copied
+// only if it was pushed before the innermost open checkpoint, which may still need it.
+pub fn Store.pop<T: Owned + Copy>(edit self, stack: Stack<T>) -> T? fails StaleHandle {
+  if @size(stack) == 0 { return none }
+  @trail.pop(stack.index)
+}
+
+// Removes items from the top until at most `size` are left. It copies none of them.
+pub fn Store.truncate(edit self, stack: Stack<T>, size: Size) fails StaleHandle {
+  for _ in size..@size(stack) { @trail.drop_top(stack.index) }
 }

@@ -157,3 +157,73 @@ test "a removed counter isn't mistaken for the one that takes its place" {
   expect store.add(removed, 1) fails StaleHandle {}
   expect store.count(newer) == 0
 }
+
+fn stack_of(edit store: Store<Text>, items: [Str]) -> Stack<Text> {
+  stack = store.new_stack()
+  for item in items { store.push(stack, item) }
+  stack
+}
+
+test "a rollback brings back items that were popped and replaced" {
+  var store = Store<Text>.new()
+  stack = stack_of(edit store, ["a", "b", "c"])
+  checkpoint = store.checkpoint()
+  expect store.pop(stack) == "c" and store.pop(stack) == "b"
+  for item in ["x", "y", "z"] { store.push(stack, item) }
+  expect store.items(stack) == ["a", "x", "y", "z"]
+  store.rollback(checkpoint)
+  expect store.items(stack) == ["a", "b", "c"] and store.top(stack) == "c"
+  expect store.item(stack, 0) == "a" and store.item(stack, each(-1, 3, 4)) is none
+}
+
+test "an empty stack has no top, and popping it saves nothing" {
+  var store = Store<Text>.new()
+  stack = store.new_stack()
+  _ = store.checkpoint()
+  expect store.top(stack) is none and store.pop(stack) is none
+  expect store.size(stack) == 0 and store.trail_size() == 0
+}
+
+test "truncating only shortens a stack, and can be taken back" {
+  var store = Store<Text>.new()
+  stack = stack_of(edit store, ["a", "b", "c"])
+  checkpoint = store.checkpoint()
+  store.truncate(stack, 9)
+  expect store.size(stack) == 3
+  store.truncate(stack, 1)
+  expect store.items(stack) == ["a"]
+  store.rollback(checkpoint)
+  expect store.items(stack) == ["a", "b", "c"]
+}
+
+test "a position in a stack is saved once, however often its item is replaced" {
+  var store = Store<Text>.new()
+  stack = stack_of(edit store, ["a", "b"])
+  outer = store.checkpoint()
+  for n in 0..100 {
+    inner = store.checkpoint()
+    _ = store.pop(stack)
+    store.push(stack, "{n}")
+    store.commit(inner)
+  }
+
+  expect store.items(stack) == ["a", "99"] and store.trail_size() == 1
+  store.rollback(outer)
+  expect store.items(stack) == ["a", "b"]
+}
+
+test "a removed stack isn't mistaken for the one that takes its place" {
+  var store = Store<Text>.new()
+  checkpoint = store.checkpoint()
+  removed = stack_of(edit store, ["a"])
+  store.rollback(checkpoint)
+  newer = stack_of(edit store, ["b"])
+  expect store.size(removed) fails StaleHandle {}
+  expect store.top(removed) fails StaleHandle {}
+  expect store.item(removed, 0) fails StaleHandle {}
+  expect store.items(removed) fails StaleHandle {}
+  expect store.push(removed, "c") fails StaleHandle {}
+  expect store.pop(removed) fails StaleHandle {}
+  expect store.truncate(removed, 0) fails StaleHandle {}
+  expect store.items(newer) == ["b"]
+}
