@@ -1,0 +1,256 @@
+// Compares the store with a model that copies everything at each checkpoint. Both are given every
+// handle and checkpoint that has been made so far, including stale and closed ones.
+import backtrack { Cell, Checkpoint, ClosedCheckpoint, Counter, Stack, StaleHandle, Store }
+import random
+
+// Things are numbered in the order they were made, and one that's missing has been removed.
+data World {
+  cells: Map<Int, Text> = Map(),
+  counters: Map<Int, Int> = Map(),
+  stacks: Map<Int, List<Text>> = Map(),
+}
+
+type Written = cell(Int) | counter(Int) | item(Int, Int)
+
+// An open checkpoint, with the world as it was then, and what its level has written since.
+data Snapshot { number: Int, world: World, written: Set<Written> = Set() }
+
+data Model { world: World = World {}, snapshots: List<Snapshot> = [] }
+
+fn Model.note(edit self, written: Written) {
+  if edit @snapshots.last() is some(snapshot) { snapshot.written.add(written) }
+}
+
+fn Model.level_of(self, number: Int) -> Size? {
+  @snapshots.find_where(snapshot => snapshot.number == number)
+}
+
+fn Model.rollback(edit self, level: Size) {
+  @world = @snapshots[level].world
+  @snapshots.truncate(level)
+}
+
+fn Model.commit(edit self, level: Size) {
+  for snapshot in @snapshots.split_off(level) {
+    for written in snapshot.written { @note(written) }
+  }
+}
+
+// A step's first number picks a handle or a checkpoint.
+type Step =
+  | checkpoint
+  | commit(u8)
+  | rollback(u8)
+  | new_cell(u8)
+  | set(u8, u8)
+  | new_counter(i8)
+  | set_count(u8, i8)
+  | add(u8, i8)
+  | new_stack
+  | push(u8, u8)
+  | pop(u8)
+  | truncate(u8, u8)
+
+type Pair {
+  store: Store<Text> = Store<Text>.new(),
+  model: Model = Model {},
+  checkpoints: List<Checkpoint> = [],
+  cells: List<Cell<Text>> = [],
+  counters: List<Counter> = [],
+  stacks: List<Stack<Text>> = [],
+}
+
+// Counts back from the newest, so that small numbers tend to pick what's still there.
+fn picked(count: Size, pick: u8) -> Int { count - 1 - Int(pick) % count }
+
+// Starts with one of each, so that every step has something to pick.
+fn Pair.new() -> Pair {
+  var pair = Pair {}
+  for step in [Step.new_cell(0), :new_counter(0), :new_stack, :checkpoint] { pair.run(step) }
+  pair
+}
+
+fn Pair.run(edit self, step: Step) {
+  match step {
+    :checkpoint => {
+      @model.snapshots.push(Snapshot { number: @checkpoints.size, world: @model.world })
+      @checkpoints.push(@store.checkpoint())
+    }
+    :commit(pick) => {
+      n = picked(@checkpoints.size, pick)
+      level = @model.level_of(n) else {
+        expect @store.commit(@checkpoints[n]) fails ClosedCheckpoint {}
+        return
+      }
+
+      @store.commit(@checkpoints[n])
+      @model.commit(level)
+    }
+    :rollback(pick) => {
+      n = picked(@checkpoints.size, pick)
+      level = @model.level_of(n) else {
+        expect @store.rollback(@checkpoints[n]) fails ClosedCheckpoint {}
+        return
+      }
+
+      @store.rollback(@checkpoints[n])
+      @model.rollback(level)
+    }
+    :new_cell(value) => {
+      @model.world.cells[@cells.size] = "{value}"
+      @cells.push(@store.new_cell("{value}"))
+    }
+    :set(pick, value) => {
+      n = picked(@cells.size, pick)
+      edit cell = @model.world.cells.get(n) else {
+        expect @store.set(@cells[n], "{value}") fails StaleHandle {}
+        return
+      }
+
+      @store.set(@cells[n], "{value}")
+      cell = "{value}"
+      @model.note(:cell(n))
+    }
+    :new_counter(start) => {
+      @model.world.counters[@counters.size] = start
+      @counters.push(@store.new_counter(start))
+    }
+    :set_count(pick, count) => {
+      n = picked(@counters.size, pick)
+      edit counter = @model.world.counters.get(n) else {
+        expect @store.set_count(@counters[n], count) fails StaleHandle {}
+        return
+      }
+
+      @store.set_count(@counters[n], count)
+      counter = count
+      @model.note(:counter(n))
+    }
+    :add(pick, amount) => {
+      n = picked(@counters.size, pick)
+      edit counter = @model.world.counters.get(n) else {
+        expect @store.add(@counters[n], amount) fails StaleHandle {}
+        return
+      }
+
+      @store.add(@counters[n], amount)
+      counter += amount
+      @model.note(:counter(n))
+    }
+    :new_stack => {
+      @model.world.stacks[@stacks.size] = []
+      @stacks.push(@store.new_stack())
+    }
+    :push(pick, value) => {
+      n = picked(@stacks.size, pick)
+      edit items = @model.world.stacks.get(n) else {
+        expect @store.push(@stacks[n], "{value}") fails StaleHandle {}
+        return
+      }
+
+      @store.push(@stacks[n], "{value}")
+      items.push("{value}")
+      @model.note(:item(n, items.size - 1))
+    }
+    :pop(pick) => {
+      n = picked(@stacks.size, pick)
+      edit items = @model.world.stacks.get(n) else {
+        expect @store.pop(@stacks[n]) fails StaleHandle {}
+        return
+      }
+
+      popped = items.pop()
+      expect @store.pop(@stacks[n]) == popped
+      if popped is not none { @model.note(:item(n, items.size)) }
+    }
+    :truncate(pick, size) => {
+      n = picked(@stacks.size, pick)
+      edit items = @model.world.stacks.get(n) else {
+        expect @store.truncate(@stacks[n], size) fails StaleHandle {}
+        return
+      }
+
+      @store.truncate(@stacks[n], size)
+      size_before = items.size
+      items.truncate(size)
+      for position in Int(size)..size_before { @model.note(:item(n, position)) }
+    }
+  }
+}
+
+fn Pair.expect_agreement(self) {
+  var seen = World {}
+  for n, cell in @cells {
+    if @store.has_cell(cell) { seen.cells[n] = @store.get(cell) }
+  }
+
+  for n, counter in @counters {
+    if @store.has_counter(counter) { seen.counters[n] = @store.count(counter) }
+  }
+
+  for n, stack in @stacks {
+    if not @store.has_stack(stack) { continue }
+    items = @store.items(stack)
+    expect @store.top(stack) == items.last() and @store.item(stack, items.size) is none
+    seen.stacks[n] = items
+  }
+
+  expect seen == @model.world
+  expect @store.depth() == @model.snapshots.size
+  for n, checkpoint in @checkpoints {
+    expect @store.is_open(checkpoint) == (@model.level_of(n) is not none)
+  }
+
+  // Each level holds exactly one save for each thing that it wrote.
+  expect @store.trail_size() == @model.snapshots.sum(snapshot => snapshot.written.size)
+}
+
+fn Pair.run_all(edit self, steps: [Step]) {
+  for step in steps {
+    @run(step)
+    @expect_agreement()
+  }
+}
+
+// Rolls back one level at a time, to bring out any save that's wrong.
+fn Pair.unwind(edit self) {
+  while @model.snapshots.last() is some(snapshot) {
+    @store.rollback(@checkpoints[snapshot.number])
+    @model.rollback(@model.snapshots.size - 1)
+    @expect_agreement()
+  }
+}
+
+test "the store agrees with one that's copied at each checkpoint" (steps: List<Step>) {
+  var pair = Pair.new()
+  pair.run_all(steps)
+  pair.unwind()
+}
+
+// Generated lists are short, and close most of their checkpoints early. These runs are long, nest
+// deeply, and mostly commit the innermost checkpoint, so that levels of all sizes get merged.
+test "they agree over long runs with deep nests" {
+  var rng = random.new(each(0..40)), pair = Pair.new()
+  for _ in 0..3 { pair.run_all([:new_cell(0), :new_counter(0), :new_stack]) }
+  for _ in 0..400 {
+    pick = u8(rng.below(6))
+    value = u8(rng.below(100))
+    innermost = u8(pair.checkpoints.size - 1 - (pair.model.snapshots.last()?.number else 0))
+    step: Step = match rng.below(40) {
+      0..=7 => :checkpoint
+      8..=11 => :commit(innermost)
+      12..=13 => :rollback(innermost)
+      14 => if value < 50 { :commit(pick) } else { :rollback(pick) }
+      15 => [Step.new_cell(value), :new_counter(1), :new_stack][value % 3]
+      16..=22 => :set(pick, value)
+      23..=26 => :add(pick, i8(value))
+      27..=33 => :push(pick, value)
+      34..=38 => :pop(pick)
+      else => :truncate(pick, value % 4)
+    }
+
+    pair.run_all([step])
+  }
+
+  pair.unwind()
+}
