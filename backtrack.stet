@@ -107,6 +107,14 @@ pub fn Store.set(edit self, cell: Cell<T>, take value: T) fails StaleHandle {
   @trail.set_cell(cell.index, value)
 }
 
+// Changes a cell's value in place, which suits a large one. The value is copied the first time
+// that a level saves it. If `change` fails, what it has done stays until a rollback.
+pub fn Store.update<T: Owned + Copy, E>(edit self, cell: Cell<T>, change: fn(edit T) fails E)
+    fails StaleHandle | E {
+  if not @has_cell(cell) { fail StaleHandle {} }
+  @trail.update_cell(cell.index, change)
+}
+
 pub fn Store.new_counter(edit self, start: Int = 0) -> Counter {
   counter = Counter { index: @trail.slots.counters.size, id: @new_id() }
   @trail.add_counter(counter.id, start)

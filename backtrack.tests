@@ -43,6 +43,7 @@ test "a removed cell isn't mistaken for the one that takes its place" {
   expect newer.index == removed.index and not store.has_cell(removed)
   expect store.get(removed) fails StaleHandle {}
   expect store.set(removed, 4) fails StaleHandle {}
+  expect store.update(removed, (edit value) => { value = 4 }) fails StaleHandle {}
   expect store.get(newer) == 3
 }
 
@@ -226,4 +227,21 @@ test "a removed stack isn't mistaken for the one that takes its place" {
   expect store.pop(removed) fails StaleHandle {}
   expect store.truncate(removed, 0) fails StaleHandle {}
   expect store.items(newer) == ["b"]
+}
+
+data DeadEnd {}
+
+test "changes in place are saved once, and taken back even if one failed partway" {
+  var store = Store<List<Int>>.new()
+  cell = store.new_cell([1])
+  checkpoint = store.checkpoint()
+  expect store.update(cell, (edit numbers) => {
+    numbers.push(2)
+    fail DeadEnd {}
+  }) fails DeadEnd {}
+
+  store.update(cell, (edit numbers) => numbers.push(3))
+  expect store.get(cell) == [1, 2, 3] and store.trail_size() == 1
+  store.rollback(checkpoint)
+  expect store.get(cell) == [1]
 }

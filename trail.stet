@@ -57,6 +57,12 @@ pub fn Trail.set_cell(edit self, index: Size, take value: T) {
   }
 }
 
+pub fn Trail.update_cell<T: Owned + Copy, E>(edit self, index: Size, change: fn(edit T) fails E)
+    fails E {
+  if @needs_save(@slots.cells[index].saved_at) { @set_cell(index, copy @slots.cells[index].value) }
+  change(edit @slots.cells[index].value)
+}
+
 pub fn Trail.add_counter(edit self, id: Int, value: Int) {
   @slots.counters.push(Slot { id, value })
 }

@@ -43,6 +43,7 @@ type Step =
   | rollback(u8)
   | new_cell(u8)
   | set(u8, u8)
+  | update(u8)
   | new_counter(i8)
   | set_count(u8, i8)
   | add(u8, i8)
@@ -109,6 +110,17 @@ fn Pair.run(edit self, step: Step) {
 
       @store.set(@cells[n], "{value}")
       cell = "{value}"
+      @model.note(:cell(n))
+    }
+    :update(pick) => {
+      n = picked(@cells.size, pick)
+      edit cell = @model.world.cells.get(n) else {
+        expect @store.update(@cells[n], (edit text) => text.add("!")) fails StaleHandle {}
+        return
+      }
+
+      @store.update(@cells[n], (edit text) => text.add("!"))
+      cell.add("!")
       @model.note(:cell(n))
     }
     :new_counter(start) => {
@@ -242,7 +254,8 @@ test "they agree over long runs with deep nests" {
       12..=13 => :rollback(innermost)
       14 => if value < 50 { :commit(pick) } else { :rollback(pick) }
       15 => [Step.new_cell(value), :new_counter(1), :new_stack][value % 3]
-      16..=22 => :set(pick, value)
+      16..=20 => :set(pick, value)
+      21..=22 => :update(pick)
       23..=26 => :add(pick, i8(value))
       27..=33 => :push(pick, value)
       34..=38 => :pop(pick)
