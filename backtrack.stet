@@ -75,6 +75,21 @@ pub fn Store.commit(edit self, checkpoint: Checkpoint) fails ClosedCheckpoint {
   while @depth() > checkpoint.index { @trail.merge_level() }
 }
 
+// Runs `action` under a checkpoint of its own. If it returns, its changes are committed. If it
+// fails, they're rolled back and the failure is passed on. It fails with ClosedCheckpoint only if
+// the action closes an outer checkpoint, and so closes this one too.
+pub fn Store.attempt<T: Owned, R: Owned, E>(edit self, action: fn(edit Store<T>) -> R fails E) -> R
+    fails ClosedCheckpoint | E {
+  checkpoint = @checkpoint()
+  answer = action(edit self) catch failure {
+    @rollback(checkpoint)
+    fail failure
+  }
+
+  @commit(checkpoint)
+  answer
+}
+
 pub fn Store.is_open(self, checkpoint: Checkpoint) -> Bool {
   @trail.levels.get(checkpoint.index) is some(level) and level.id == checkpoint.id
 }

@@ -245,3 +245,31 @@ test "changes in place are saved once, and taken back even if one failed partway
   store.rollback(checkpoint)
   expect store.get(cell) == [1]
 }
+
+test "an attempt keeps its changes if it returns, and takes them back if it fails" {
+  var store = Store<Int>.new()
+  cell = store.new_cell(1)
+  answer = store.attempt((edit trial) => {
+    trial.set(cell, 2)
+    "kept"
+  })
+
+  expect answer == "kept" and store.get(cell) == 2 and store.depth() == 0
+  expect store.attempt((edit trial) => {
+    trial.set(cell, 3)
+    _ = trial.checkpoint()  // One that's left open is closed too.
+    if trial.get(cell) == 3 { fail DeadEnd {} }
+  }) fails DeadEnd {}
+
+  expect store.get(cell) == 2 and store.depth() == 0
+}
+
+test "an attempt says so if its action closed its checkpoint" {
+  should_fail = each(false, true)
+  var store = Store<Int>.new()
+  outer = store.checkpoint()
+  expect store.attempt((edit trial) => {
+    trial.rollback(outer)
+    if should_fail { fail DeadEnd {} }
+  }) fails ClosedCheckpoint {}
+}
