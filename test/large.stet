@@ -1,0 +1,136 @@
+// Runs the store at large sizes, checks its answers, and prints what each kind of work costs.
+// The sizes are such that a rollback or a commit that went over the whole store or trail would keep
+// this from finishing.
+import backtrack { Cell, Checkpoint, Store }
+
+const million = 1_000_000
+
+data WrongAnswer { work: Text }
+
+// Runs some work that says whether its answer was right.
+fn measure<E>(name: Str, repeats: Int, work: fn() -> Bool fails E) {
+  start = Clock.monotonic()
+  if not work() { fail WrongAnswer { work: name } }
+  nanoseconds = (Clock.monotonic() - start).float_seconds() * 1e9 / F64(repeats)
+  Console.print("{nanoseconds.to_fixed(1).pad_start(7)} ns  {name}")
+}
+
+fn holds_positions(store: Store<Int>, cells: [Cell<Int>]) -> Bool {
+  for n, cell in cells {
+    if store.get(cell) != n { return false }
+  }
+
+  true
+}
+
+fn rewrite_one_cell(edit store: Store<Int>, cell: Cell<Int>, repeats: Int) -> Bool {
+  before = store.get(cell)
+  checkpoint = store.checkpoint()
+  for n in 0..repeats { store.set(cell, n) }
+  saves = store.trail_size()
+  store.rollback(checkpoint)
+  saves == 1 and store.get(cell) == before
+}
+
+fn undo_small_changes(edit store: Store<Int>, cells: [Cell<Int>], passes: Int) -> Bool {
+  for _ in 0..passes {
+    for cell in cells {
+      checkpoint = store.checkpoint()
+      store.set(cell, -1)
+      store.rollback(checkpoint)
+    }
+  }
+
+  holds_positions(store, cells)
+}
+
+fn commit_small_changes(edit store: Store<Int>, cells: [Cell<Int>], passes: Int) -> Bool {
+  outer = store.checkpoint()
+  for _ in 0..passes {
+    for cell in cells {
+      inner = store.checkpoint()
+      store.set(cell, -1)
+      store.commit(inner)
+    }
+  }
+
+  saves = store.trail_size()
+  store.rollback(outer)
+  saves == cells.size and holds_positions(store, cells)
+}
+
+// Each level writes a cell of its own and one that they all write. They're committed from the
+// inside out, as a recursive parser's would be.
+fn commit_deep_nest(edit store: Store<Int>, cells: [Cell<Int>]) -> Bool {
+  outer = store.checkpoint()
+  var nest = List<Checkpoint>()
+  for cell in cells {
+    nest.push(store.checkpoint())
+    store.set(cell, -1)
+    store.set(cells[0], -2)
+  }
+
+  for checkpoint in reverse nest { store.commit(checkpoint) }
+  saves = store.trail_size()
+  store.rollback(outer)
+  saves == cells.size and holds_positions(store, cells)
+}
+
+fn refill_stack(size: Int, passes: Int) -> Bool {
+  var store = Store<Int>.new()
+  stack = store.new_stack()
+  for n in 0..size { store.push(stack, n) }
+  for _ in 0..passes {
+    checkpoint = store.checkpoint()
+    while store.pop(stack) is not none {}
+    for _ in 0..size { store.push(stack, -1) }
+    store.rollback(checkpoint)
+  }
+
+  store.items(stack) == List.filled_by(size, n => n)
+}
+
+// A large value must be copied once at most, though it's changed and moved a million times.
+fn grow_large_value(repeats: Int) -> Bool {
+  var store = Store<List<Int>>.new()
+  cell = store.new_cell([])
+  stack = store.new_stack()
+  store.push(stack, [])
+  _ = store.checkpoint()
+  for n in 0..repeats {
+    store.update(cell, (edit numbers) => numbers.push(n))
+    var top = store.pop(stack) else return false
+    top.push(n)
+    store.push(stack, top)
+  }
+
+  store.get(cell).size == repeats and store.top(stack) == store.get(cell)
+}
+
+fn main() {
+  var store = Store<Int>.new(), cells = List<Cell<Int>>()
+  for n in 0..million { cells.push(store.new_cell(n)) }
+
+  measure(
+    "write a cell that's already saved",
+    10 * million,
+    () => rewrite_one_cell(edit store, cells[0], 10 * million),
+  )
+  measure(
+    "checkpoint, write and roll back",
+    10 * million,
+    () => undo_small_changes(edit store, cells, 10),
+  )
+  measure(
+    "checkpoint, write and commit",
+    10 * million,
+    () => commit_small_changes(edit store, cells, 10),
+  )
+  measure(
+    "one level of a nest that's a million deep",
+    million,
+    () => commit_deep_nest(edit store, cells),
+  )
+  measure("pop, replace and restore an item", 10 * million, () => refill_stack(million, 10))
+  measure("grow a list in a cell, and one on a stack", million, () => grow_large_value(million))
+}
