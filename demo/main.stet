@@ -35,11 +35,12 @@ fn place_queen(edit store: Store<Int>, board: Board, column: Int) {
 
 // Fills the remaining rows, or else fails and leaves the store as it was.
 fn solve(edit store: Store<Int>, board: Board) {
-  // allow(may-not-terminate): each call fills one more row of the board.
   if store.count(board.rows_left) == 0 { return }
   free = store.get(board.free_columns[store.size(board.queens)])
   for column in 0..board_size {
     if free & (1 << column) == 0 { continue }
+
+    // allow(may-not-terminate): each call fills one more row of the board.
     store.attempt((edit guess) => {
       place_queen(edit guess, board, column)
       solve(edit guess, board)
