@@ -42,6 +42,14 @@ pub inline fn Slots.saved_at(self, place: Place) -> Int {
 }
 
 pub inline fn Slots.set_saved_at(edit self, place: Place, at: Int) {
+  claim @has_shape_of(old self) and @last_save(place) == at
+  claim every other: Place {
+    other == place or @last_save(other) == (old self).last_save(other)
+  }
+
+  claim every other: Place { identical(@content(other), (old self).content(other)) }
+  claim if (old self).is_counted() { @is_counted() }
+
   match place {
     :cell(index) => @cells[index].saved_at = at
     :counter(index) => @counters[index].saved_at = at
@@ -51,6 +59,18 @@ pub inline fn Slots.set_saved_at(edit self, place: Place, at: Int) {
 
 // Puts a value in its slot, and returns what was there.
 pub inline fn Slots.exchange(edit self, take content: Content<T>) -> Content<T> {
+  spec place = (old content).place()
+
+  claim @has_shape_of(old self) and result.place() == place
+  claim identical(some(result), (old self).content(place))
+  claim identical(@content(place), some(old content))
+  claim every other: Place {
+    other == place or identical(@content(other), (old self).content(other))
+  }
+
+  claim every other: Place { @last_save(other) == (old self).last_save(other) }
+  claim if (old self).is_counted() { @is_counted() }
+
   match take content {
     :cell(index, value) => :cell(index, replace(edit @cells[index].value, value))
     :counter(index, value) => :counter(index, replace(edit @counters[index].value, value))
@@ -61,6 +81,79 @@ pub inline fn Slots.exchange(edit self, take content: Content<T>) -> Content<T> 
 // The size is kept as the number of full slots. That way it needs no save of its own, and comes
 // out right in whatever order a rollback restores the slots.
 pub fn StackSlots.exchange(edit self, position: Size, take item: T?) -> T? {
+  claim if (old self).is_counted() { @is_counted() }
+
   @size += Int(item is not none) - Int(@slots[position].item is not none)
   replace(edit @slots[position].item, item)
+}
+
+// The claims are written in terms of these definitions, which are never compiled.
+
+// Whether the cell, counter or stack that a place belongs to exists.
+pub spec fn Slots.covers(self, place: Place) -> Bool {
+  match place {
+    :cell(index) => index < @cells.size
+    :counter(index) => index < @counters.size
+    :item(index, _) => index < @stacks.size
+  }
+}
+
+// Whether there's a slot at this place.
+pub spec fn Slots.has(self, place: Place) -> Bool {
+  @covers(place) and if place is :item(index, position) { position < @stacks[index].slots.size }
+}
+
+pub spec fn Slots.last_save(self, place: Place) -> Int {
+  if not @has(place) { return unsaved }
+  match place {
+    :cell(index) => @cells[index].saved_at
+    :counter(index) => @counters[index].saved_at
+    :item(index, position) => @stacks[index].slots[position].saved_at
+  }
+}
+
+// What's at a place. A position that a stack has never reached counts as an empty slot.
+pub spec fn Slots.content(self, place: Place) -> Content<T>? {
+  if not @covers(place) { return none }
+  match place {
+    :cell(index) => :cell(index, @cells[index].value)
+    :counter(index) => :counter(index, @counters[index].value)
+    :item(index, position) => :item(index, position, @stacks[index].item_at(position))
+  }
+}
+
+pub spec fn StackSlots.item_at(self, position: Size) -> T? {
+  if position < @slots.size { @slots[position].item } else { none }
+}
+
+// Everything that `older` has is still here, with the same id.
+pub spec fn Slots.extends(self, older: Slots<T>) -> Bool {
+  older.cells.size <= @cells.size
+    and older.counters.size <= @counters.size
+    and older.stacks.size <= @stacks.size
+    and (every i, cell in older.cells { @cells[i].id == cell.id })
+    and (every i, counter in older.counters { @counters[i].id == counter.id })
+    and (every i, stack in older.stacks { @stacks[i].id == stack.id })
+}
+
+// The two have the same cells, counters and stacks, whatever those hold.
+pub spec fn Slots.has_ids_of(self, other: Slots<T>) -> Bool {
+  @cells.size == other.cells.size
+    and @counters.size == other.counters.size
+    and @stacks.size == other.stacks.size
+    and @extends(other)
+}
+
+pub spec fn Slots.has_shape_of(self, other: Slots<T>) -> Bool {
+  @has_ids_of(other)
+    and every i, stack in other.stacks { @stacks[i].slots.size == stack.slots.size }
+}
+
+// This much stays true of a stack in the middle of a rollback, when it may have gaps.
+pub spec fn StackSlots.is_counted(self) -> Bool {
+  @size == @slots.count(slot => slot.item is not none)
+}
+
+pub spec fn Slots.is_counted(self) -> Bool {
+  every stack in @stacks { stack.is_counted() }
 }
