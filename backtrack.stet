@@ -46,6 +46,7 @@ Overflow is Shown {
 // Owns counters, and cells and stacks that hold a T. To hold several kinds of value, make T a
 // variant.
 pub type Store<T: Owned> { trail: Trail<T>, next_id: Int }
+  claim @trail.is_valid()
 
 pub fn Store.new() -> Store<T> { Store { trail: Trail<T>.new(), next_id: 0 } }
 

@@ -157,3 +157,49 @@ pub spec fn StackSlots.is_counted(self) -> Bool {
 pub spec fn Slots.is_counted(self) -> Bool {
   every stack in @stacks { stack.is_counted() }
 }
+
+// A stack's items are in its first slots, with no gaps.
+pub spec fn StackSlots.is_packed(self) -> Bool {
+  @size <= @slots.size
+    and every position, slot in @slots { (slot.item is not none) == (position < @size) }
+}
+
+pub spec fn Slots.is_packed(self) -> Bool {
+  every stack in @stacks { stack.is_packed() }
+}
+
+// A user can't tell the two apart.
+pub spec fn Slots.equals(self, other: Slots<T>) -> Bool {
+  @has_ids_of(other)
+    and (every place: Place { identical(@content(place), other.content(place)) })
+    and (every i, stack in other.stacks { @stacks[i].size == stack.size })
+}
+
+// Once a rollback has restored every item, each stack has its old size again, and no gaps.
+pub proof fn sizes_follow_items<T: Owned>(now: Slots<T>, before: Slots<T>) {
+  require now.has_ids_of(before) and now.is_counted() and before.is_packed()
+  require every place: Place { identical(now.content(place), before.content(place)) }
+  claim now.is_packed() and now.equals(before)
+
+  prove every index, stack in now.stacks {
+    stack.is_packed() and stack.size == before.stacks[index].size
+  } by {
+    spec size = before.stacks[index].size
+    prove every position: Size { (stack.item_at(position) is not none) == (position < size) } by {
+      prove identical(now.content(:item(index, position)), before.content(:item(index, position)))
+    }
+
+    prove size == 0 or stack.item_at(size - 1) is not none
+    count_of_packed(stack.slots, size)
+  }
+}
+
+proof fn count_of_packed<T: Owned>(slots: [ItemSlot<T>], size: Int) {
+  require 0 <= size <= slots.size
+  require every position, slot in slots { (slot.item is not none) == (position < size) }
+  claim slots.count(slot => slot.item is not none) == size
+
+  if slots.size > 0 {
+    count_of_packed(slots[..slots.size - 1], min(size, slots.size - 1))
+  }
+}

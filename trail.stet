@@ -4,42 +4,83 @@
 // trail it was last saved, so one comparison shows whether the innermost level has saved it yet.
 // A level has at most one save for each slot, so the order of its saves doesn't matter.
 
-import ./slots { Content, ItemSlot, Slot, Slots, StackSlots }
+import ./slots { Content, ItemSlot, Place, Slot, Slots, StackSlots, unsaved }
 
 // `previous` is where the same slot was saved before, which is in an outer level.
 pub data Save<T: Owned> { content: Content<T>, previous: Int }
 
 // A level's saves run from `start` to the next level's start. It also knows how many of each
 // thing there were when it opened, so that it can remove the newer ones.
-pub data Level { id: Int, start: Size, cell_count: Size, counter_count: Size, stack_count: Size }
+pub data Level<T: Owned> {
+  id: Int,
+  start: Size,
+  cell_count: Size,
+  counter_count: Size,
+  stack_count: Size,
+  // The copy that a rollback has to match. It's only there for the proofs, and is never made.
+  snapshot: ProofOnly<Slots<T>>,
+}
 
 pub type Trail<T: Owned> {
   pub readonly slots: Slots<T>,
   pub readonly saves: List<Save<T>>,
-  pub readonly levels: List<Level>,
+  pub readonly levels: List<Level<T>>,
 }
 
-pub fn Trail.new() -> Trail<T> { Trail { slots: Slots {}, saves: [], levels: [] } }
+pub fn Trail.new() -> Trail<T> {
+  claim result.is_valid()
 
-pub fn Trail.add_cell(edit self, id: Int, take value: T) { @slots.cells.push(Slot { id, value }) }
+  Trail { slots: Slots {}, saves: [], levels: [] }
+}
+
+pub fn Trail.add_cell(edit self, id: Int, take value: T) {
+  proved require @is_valid()
+  claim @is_valid()
+
+  @slots.cells.push(Slot { id, value })
+}
 
 pub fn Trail.add_counter(edit self, id: Int, value: Int) {
+  proved require @is_valid()
+  claim @is_valid()
+
   @slots.counters.push(Slot { id, value })
 }
 
-pub fn Trail.add_stack(edit self, id: Int) { @slots.stacks.push(StackSlots { id }) }
+pub fn Trail.add_stack(edit self, id: Int) {
+  proved require @is_valid()
+  claim @is_valid()
 
-pub fn Trail.set_cell(edit self, index: Size, take value: T) { @write(:cell(index, value)) }
+  @slots.stacks.push(StackSlots { id })
+}
+
+pub fn Trail.set_cell(edit self, index: Size, take value: T) {
+  proved require @is_valid()
+  claim @is_valid()
+
+  @write(:cell(index, value))
+}
 
 pub fn Trail.update_cell<T: Owned + Copy, E>(edit self, index: Size, change: fn(edit T) fails E)
     fails E {
+  proved require @is_valid()
+  claim @is_valid()
+
   if @needs_save(@slots.cells[index].saved_at) { @set_cell(index, copy @slots.cells[index].value) }
   change(edit @slots.cells[index].value)
 }
 
-pub fn Trail.set_counter(edit self, index: Size, value: Int) { @write(:counter(index, value)) }
+pub fn Trail.set_counter(edit self, index: Size, value: Int) {
+  proved require @is_valid()
+  claim @is_valid()
+
+  @write(:counter(index, value))
+}
 
 pub fn Trail.push(edit self, index: Size, take item: T) {
+  proved require @is_valid()
+  claim @is_valid()
+
   edit stack = @slots.stacks[index]
   position = stack.size
   if position == stack.slots.size { stack.slots.push(ItemSlot {}) }
@@ -47,10 +88,16 @@ pub fn Trail.push(edit self, index: Size, take item: T) {
 }
 
 pub fn Trail.drop_top(edit self, index: Size) {
+  proved require @is_valid()
+  claim @is_valid()
+
   @write(:item(index, @slots.stacks[index].size - 1, none))
 }
 
 pub fn Trail.pop<T: Owned + Copy>(edit self, index: Size) -> T? {
+  proved require @is_valid()
+  claim @is_valid()
+
   position = @slots.stacks[index].size - 1
   if not @needs_save(@slots.stacks[index].slots[position].saved_at) {
     return @slots.stacks[index].exchange(position, none)
@@ -64,6 +111,16 @@ pub fn Trail.pop<T: Owned + Copy>(edit self, index: Size) -> T? {
 // Changes a slot, and moves its old value to the trail unless the innermost level has it already.
 // It's inlined so that each caller gets just the code for its own kind of slot.
 inline fn Trail.write(edit self, take content: Content<T>) {
+  spec place_written = (old content).place()
+
+  proved require @is_sound() and @saves_once()
+  claim @is_sound() and @saves_once()
+  claim identical(@levels, old @levels) and @slots.has_shape_of(old @slots)
+  claim identical(@slots.content(place_written), some(old content))
+  claim every other: Place {
+    other == place_written or identical(@slots.content(other), (old @slots).content(other))
+  }
+
   place = content.place()
   previous = @slots.saved_at(place)
   replaced = @slots.exchange(content)
@@ -79,25 +136,46 @@ fn Trail.needs_save(self, saved_at: Int) -> Bool {
 }
 
 pub fn Trail.open_level(edit self, id: Int) {
+  proved require @is_valid()
+  claim @is_valid()
+
   @levels.push(Level {
     id,
     start: @saves.size,
     cell_count: @slots.cells.size,
     counter_count: @slots.counters.size,
     stack_count: @slots.stacks.size,
+    snapshot: proof_only(@slots),
   })
 }
 
 // Closes the innermost level, and restores the slots to what they were when it opened.
 pub fn Trail.undo_level(edit self) {
-  level = @levels.pop() else panic("the store checks that a level is open")
-  while @saves.size > level.start { @undo_save() }
+  proved require @is_valid()
+  claim @is_valid()
+  claim identical(@levels, (old @levels)[..old @levels.size - 1])
+  claim @slots.equals((old @levels)[old @levels.size - 1].snapshot)
+
+  level = @levels.last() else panic("the store checks that a level is open")
+  while @saves.size > level.start {
+    invariant @is_sound() and identical(@levels, old @levels)
+    invariant @saves.size <= old @saves.size and identical(@saves, (old @saves)[..@saves.size])
+
+    @undo_save()
+  }
+
   @slots.cells.truncate(level.cell_count)
   @slots.counters.truncate(level.counter_count)
   @slots.stacks.truncate(level.stack_count)
+  proof slots.sizes_follow_items(@slots, level.snapshot)
+  _ = @levels.pop()
 }
 
 fn Trail.undo_save(edit self) {
+  proved require @is_sound() and every level in @levels { level.start < @saves.size }
+  claim @is_sound()
+  claim identical(@levels, old @levels) and identical(@saves, (old @saves)[..old @saves.size - 1])
+
   save = @saves.pop() else panic("the level has a save left")
   @slots.set_saved_at(save.content.place(), save.previous)
   _ = @slots.exchange(take save.content)
@@ -106,9 +184,19 @@ fn Trail.undo_save(edit self) {
 // Closes the innermost level, and hands its saves to the level around it. Where both have saved a
 // slot, only the outer one's save is kept.
 pub fn Trail.merge_level(edit self) {
+  proved require @is_valid()
+  claim @is_valid()
+  claim identical(@levels, (old @levels)[..old @levels.size - 1])
+  claim @slots.equals(old @slots)
+
   inner = @levels.pop() else panic("the store checks that a level is open")
   outer = @levels.last() else {
-    while @saves.size > 0 { @discard(@saves.size - 1) }
+    while @saves.size > 0 {
+      invariant @is_merging(old self)
+
+      @discard(@saves.size - 1)
+    }
+
     return
   }
 
@@ -116,10 +204,18 @@ pub fn Trail.merge_level(edit self) {
   // a deep nest of commits from going over the same saves at every level.
   if @saves.size - inner.start <= inner.start - outer.start {
     for at in reverse inner.start..@saves.size {
+      invariant @is_merging(old self) and at <= @saves.size
+      invariant every later in at..@saves.size { @saves[later].previous < outer.start }
+
       if @saves[at].previous >= outer.start { @discard(at) }
     }
   } else {
     for at in outer.start..inner.start {
+      invariant @is_merging(old self)
+      invariant every later in inner.start..@saves.size {
+        not outer.start <= @saves[later].previous < at
+      }
+
       latest = @slots.saved_at(@saves[at].content.place())
       if latest >= inner.start { @discard(latest) }
     }
@@ -128,7 +224,106 @@ pub fn Trail.merge_level(edit self) {
 
 // Drops a save from the level that's being merged, and moves the last save into the gap.
 fn Trail.discard(edit self, at: Size) {
+  proved require @is_sound() and at < @saves.size
+  proved require every level in @levels { level.start <= @saves[at].previous }
+  proved require every later in at..@saves.size { @saves[later].previous < at }
+  claim @is_sound() and identical(@levels, old @levels)
+  claim @slots.equals(old @slots) and @slots.has_shape_of(old @slots)
+  claim @saves.size == old @saves.size - 1
+  claim every i, save in @saves {
+    identical(save, (old @saves)[if i == at { @saves.size } else { i }])
+  }
+
   save = @saves.swap_remove(at)
   @slots.set_saved_at(save.content.place(), save.previous)
   if at < @saves.size { @slots.set_saved_at(@saves[at].content.place(), at) }
+}
+
+// The claims are written in terms of these definitions, which are never compiled.
+
+// What holds between the store's calls.
+pub spec fn Trail.is_valid(self) -> Bool { @is_sound() and @saves_once() and @slots.is_packed() }
+
+// What holds even in the middle of a rollback or a commit.
+spec fn Trail.is_sound(self) -> Bool {
+  @is_linked()
+    and @slots.is_counted()
+    and (every level in @levels { @can_restore(level) })
+    and every inner in 0..@levels.size {
+      every outer in 0..inner {
+        @levels[outer].start <= @levels[inner].start
+          and @levels[inner].snapshot.extends(@levels[outer].snapshot)
+      }
+    }
+}
+
+// Each slot heads a chain of all its saves, from the newest to the oldest.
+spec fn Trail.is_linked(self) -> Bool {
+  (every place: Place { @leads_to(@slots.last_save(place), place) })
+    and (every at, save in @saves {
+      @slots.has(save.content.place())
+        and save.previous < at <= @slots.last_save(save.content.place())
+        and @leads_to(save.previous, save.content.place())
+    })
+    and every later in 0..@saves.size {
+      every at in 0..later {
+        if @saves[at].content.place() == @saves[later].content.place() {
+          at <= @saves[later].previous
+        }
+      }
+    }
+}
+
+// A link is either empty or the position of a save of this place.
+spec fn Trail.leads_to(self, link: Int, place: Place) -> Bool {
+  link == unsaved or (0 <= link < @saves.size and @saves[link].content.place() == place)
+}
+
+// What a slot held when the level opened is in its first save since then, or else is still there.
+spec fn Trail.can_restore(self, level: Level<T>) -> Bool {
+  level.start <= @saves.size
+    and level.cell_count == level.snapshot.cells.size
+    and level.counter_count == level.snapshot.counters.size
+    and level.stack_count == level.snapshot.stacks.size
+    and @slots.extends(level.snapshot)
+    and level.snapshot.is_packed()
+    and level.snapshot.is_counted()
+    and (every at in 0..level.start { level.snapshot.covers(@saves[at].content.place()) })
+    and (every place: Place {
+      if level.snapshot.covers(place) and @slots.last_save(place) < level.start {
+        identical(@slots.content(place), level.snapshot.content(place))
+      }
+    })
+    and every at in level.start..@saves.size {
+      if level.snapshot.covers(@saves[at].content.place()) and @saves[at].previous < level.start {
+        identical(some(@saves[at].content), level.snapshot.content(@saves[at].content.place()))
+      }
+    }
+}
+
+// Every save is in some level, and the one before it for the same slot is outside that level.
+spec fn Trail.saves_once(self) -> Bool {
+  @level_start(0) == 0 and every depth, level in @levels {
+    every at, save in @saves {
+      if level.start <= at < @level_start(depth + 1) { save.previous < level.start }
+    }
+  }
+}
+
+// Where a level starts, or for one past the innermost, where the trail ends.
+spec fn Trail.level_start(self, depth: Int) -> Int {
+  if 0 <= depth < @levels.size { @levels[depth].start } else { @saves.size }
+}
+
+// The innermost level of `before` has been closed, and some of its saves have been dropped.
+spec fn Trail.is_merging(self, before: Trail<T>) -> Bool {
+  start = before.level_start(@levels.size)
+  @is_sound()
+    and before.levels.size == @levels.size + 1
+    and identical(@levels, before.levels[..@levels.size])
+    and @slots.equals(before.slots)
+    and @slots.has_shape_of(before.slots)
+    and start <= @saves.size <= before.saves.size
+    and (every at in 0..start { identical(@saves[at], before.saves[at]) })
+    and every at in start..@saves.size { @saves[at].previous < start }
 }
