@@ -48,7 +48,11 @@ Overflow is Shown {
 pub type Store<T: Owned> { trail: Trail<T>, next_id: Int }
   claim @trail.is_valid()
 
-pub fn Store.new() -> Store<T> { Store { trail: Trail<T>.new(), next_id: 0 } }
+pub fn Store.new() -> Store<T> {
+  claim result.depth() == 0 and result.trail_size() == 0
+
+  Store { trail: Trail<T>.new(), next_id: 0 }
+}
 
 fn Store.new_id(edit self) -> Int {
   @next_id += 1
@@ -102,6 +106,10 @@ pub fn Store.depth(self) -> Size { @trail.levels.size }
 pub fn Store.trail_size(self) -> Size { @trail.saves.size }
 
 pub fn Store.new_cell(edit self, take value: T) -> Cell<T> {
+  claim @has_cell(result) and not (old self).has_cell(result) and identical(@get(result), old value)
+  claim every other: Cell<T> { other == result or @same_cell(old self, other) }
+  claim @same_counters(old self) and @same_stacks(old self)
+
   cell = Cell<T> { index: @trail.slots.cells.size, id: @new_id() }
   @trail.add_cell(cell.id, value)
   cell
@@ -114,11 +122,18 @@ pub fn Store.has_cell(self, cell: Cell<T>) -> Bool {
 
 // Returns the cell's value, without copying it.
 pub fn Store.get(self, cell: Cell<T>) -> read T fails StaleHandle {
+  claim fails == not @has_cell(cell)
+
   if not @has_cell(cell) { fail StaleHandle {} }
   @trail.slots.cells[cell.index].value
 }
 
 pub fn Store.set(edit self, cell: Cell<T>, take value: T) fails StaleHandle {
+  claim fails == not (old self).has_cell(cell)
+  claim if fails { identical(self, old self) }
+  claim if succeeds { identical(@get(cell), old value) }
+  claim @only_cell_changed(old self, cell)
+
   if not @has_cell(cell) { fail StaleHandle {} }
   @trail.set_cell(cell.index, value)
 }
@@ -127,11 +142,18 @@ pub fn Store.set(edit self, cell: Cell<T>, take value: T) fails StaleHandle {
 // that a level saves it. If `change` fails, what it has done stays until a rollback.
 pub fn Store.update<T: Owned + Copy, E>(edit self, cell: Cell<T>, change: fn(edit T) fails E)
     fails StaleHandle | E {
+  claim if not (old self).has_cell(cell) { fails and identical(self, old self) }
+  claim @only_cell_changed(old self, cell)
+
   if not @has_cell(cell) { fail StaleHandle {} }
   @trail.update_cell(cell.index, change)
 }
 
 pub fn Store.new_counter(edit self, start: Int = 0) -> Counter {
+  claim @has_counter(result) and not (old self).has_counter(result) and @count(result) == start
+  claim every other: Counter { other == result or @same_counter(old self, other) }
+  claim @same_cells(old self) and @same_stacks(old self)
+
   counter = Counter { index: @trail.slots.counters.size, id: @new_id() }
   @trail.add_counter(counter.id, start)
   counter
@@ -143,23 +165,41 @@ pub fn Store.has_counter(self, counter: Counter) -> Bool {
 }
 
 pub fn Store.count(self, counter: Counter) -> Int fails StaleHandle {
+  claim fails == not @has_counter(counter)
+
   if not @has_counter(counter) { fail StaleHandle {} }
   @trail.slots.counters[counter.index].value
 }
 
 pub fn Store.set_count(edit self, counter: Counter, count: Int) fails StaleHandle {
+  claim fails == not (old self).has_counter(counter)
+  claim if fails { identical(self, old self) }
+  claim if succeeds { @count(counter) == count }
+  claim @only_counter_changed(old self, counter)
+
   if not @has_counter(counter) { fail StaleHandle {} }
   @trail.set_counter(counter.index, count)
 }
 
 // Adds to a counter. The amount may be negative.
 pub fn Store.add(edit self, counter: Counter, amount: Int) fails StaleHandle | Overflow {
+  claim succeeds
+    == ((old self).has_counter(counter)
+      and Int.min_value() <= (old self).count(counter) + amount <= Int.max_value())
+  claim if fails { identical(self, old self) }
+  claim if succeeds { @count(counter) == (old self).count(counter) + amount }
+  claim @only_counter_changed(old self, counter)
+
   total = @count(counter).checked_add(amount) else fail Overflow {}
   @trail.set_counter(counter.index, total)
 }
 
 // Makes an empty stack.
 pub fn Store.new_stack(edit self) -> Stack<T> {
+  claim @has_stack(result) and not (old self).has_stack(result) and @size(result) == 0
+  claim every other: Stack<T> { other == result or @same_stack(old self, other) }
+  claim @same_cells(old self) and @same_counters(old self)
+
   stack = Stack<T> { index: @trail.slots.stacks.size, id: @new_id() }
   @trail.add_stack(stack.id)
   stack
@@ -172,6 +212,8 @@ pub fn Store.has_stack(self, stack: Stack<T>) -> Bool {
 
 // How many items the stack has.
 pub fn Store.size(self, stack: Stack<T>) -> Size fails StaleHandle {
+  claim fails == not @has_stack(stack)
+
   if not @has_stack(stack) { fail StaleHandle {} }
   @trail.slots.stacks[stack.index].size
 }
@@ -179,6 +221,9 @@ pub fn Store.size(self, stack: Stack<T>) -> Size fails StaleHandle {
 // Returns the item at a position, without copying it, or none if there's none there. The bottom
 // item is at 0.
 pub fn Store.item(self, stack: Stack<T>, position: Int) -> read T? fails StaleHandle {
+  claim fails == not @has_stack(stack)
+  claim if succeeds { (result is not none) == (0 <= position < @size(stack)) }
+
   if not @has_stack(stack) { fail StaleHandle {} }
   slot = try @trail.slots.stacks[stack.index].slots.get(position)
   try slot.item
@@ -186,11 +231,20 @@ pub fn Store.item(self, stack: Stack<T>, position: Int) -> read T? fails StaleHa
 
 // Returns the top item, without copying it, or none if the stack is empty.
 pub fn Store.top(self, stack: Stack<T>) -> read T? fails StaleHandle {
+  claim fails == not @has_stack(stack)
+  claim if succeeds { identical(result, @item(stack, @size(stack) - 1)) }
+
   @item(stack, @size(stack) - 1)
 }
 
 // Returns a copy of all the items, from the bottom to the top.
 pub fn Store.items<T: Owned + Copy>(self, stack: Stack<T>) -> List<T> fails StaleHandle {
+  claim fails == not @has_stack(stack)
+  claim if succeeds { result.size == @size(stack) }
+  claim if succeeds {
+    every position, item in result { identical(@item(stack, position), some(item)) }
+  }
+
   var items = List<T>()
   for position in 0..@size(stack) {
     items.push(@item(stack, position) else panic("a stack has no gaps"))
@@ -200,6 +254,14 @@ pub fn Store.items<T: Owned + Copy>(self, stack: Stack<T>) -> List<T> fails Stal
 }
 
 pub fn Store.push(edit self, stack: Stack<T>, take item: T) fails StaleHandle {
+  claim fails == not (old self).has_stack(stack)
+  claim if fails { identical(self, old self) }
+  claim if succeeds {
+    @size(stack) == (old self).size(stack) + 1 and identical(@top(stack), some(old item))
+  }
+
+  claim @only_top_changed(old self, stack)
+
   if not @has_stack(stack) { fail StaleHandle {} }
   @trail.push(stack.index, item)
 }
@@ -207,11 +269,100 @@ pub fn Store.push(edit self, stack: Stack<T>, take item: T) fails StaleHandle {
 // Removes the top item and returns it, or returns none if the stack is empty. The item is copied
 // only if it was pushed before the innermost open checkpoint, which may still need it.
 pub fn Store.pop<T: Owned + Copy>(edit self, stack: Stack<T>) -> T? fails StaleHandle {
+  claim fails == not (old self).has_stack(stack)
+  claim if fails { identical(self, old self) }
+  claim if succeeds {
+    @size(stack) == max((old self).size(stack) - 1, 0) and identical(result, (old self).top(stack))
+  }
+
+  claim @only_top_changed(old self, stack)
+
   if @size(stack) == 0 { return none }
   @trail.pop(stack.index)
 }
 
 // Removes items from the top until at most `size` are left. It copies none of them.
 pub fn Store.truncate(edit self, stack: Stack<T>, size: Size) fails StaleHandle {
-  for _ in size..@size(stack) { @trail.drop_top(stack.index) }
+  claim fails == not (old self).has_stack(stack)
+  claim if fails { identical(self, old self) }
+  claim if succeeds { @size(stack) == min((old self).size(stack), size) }
+  claim @only_top_changed(old self, stack)
+
+  for dropped in size..@size(stack) {
+    invariant @has_stack(stack) and @size(stack) == (old self).size(stack) - (dropped - size)
+    invariant @only_top_changed(old self, stack)
+
+    @trail.drop_top(stack.index)
+  }
+}
+
+// The claims are written in terms of these definitions, which are never compiled. They compare two
+// stores through the calls that a user has.
+
+// What each reading call returns, or none if it refuses the handle.
+spec fn Store.found_value(self, cell: Cell<T>) -> T? {
+  @get(cell) catch _ { return none }
+}
+
+spec fn Store.found_count(self, counter: Counter) -> Int? {
+  @count(counter) catch _ { return none }
+}
+
+spec fn Store.found_size(self, stack: Stack<T>) -> Int? {
+  @size(stack) catch _ { return none }
+}
+
+spec fn Store.found_item(self, stack: Stack<T>, position: Size) -> T? {
+  @item(stack, position) catch _ { return none }
+}
+
+spec fn Store.same_cell(self, other: Store<T>, cell: Cell<T>) -> Bool {
+  identical(@found_value(cell), other.found_value(cell))
+}
+
+spec fn Store.same_counter(self, other: Store<T>, counter: Counter) -> Bool {
+  @found_count(counter) == other.found_count(counter)
+}
+
+spec fn Store.same_stack(self, other: Store<T>, stack: Stack<T>) -> Bool {
+  @found_size(stack) == other.found_size(stack) and @same_bottom(other, stack)
+}
+
+// The stack has the same items in both stores, as far up as the shorter one goes.
+spec fn Store.same_bottom(self, other: Store<T>, stack: Stack<T>) -> Bool {
+  every position in 0..min(@found_size(stack) else 0, other.found_size(stack) else 0) {
+    identical(@found_item(stack, position), other.found_item(stack, position))
+  }
+}
+
+spec fn Store.same_cells(self, other: Store<T>) -> Bool {
+  every cell: Cell<T> { @same_cell(other, cell) }
+}
+
+spec fn Store.same_counters(self, other: Store<T>) -> Bool {
+  every counter: Counter { @same_counter(other, counter) }
+}
+
+spec fn Store.same_stacks(self, other: Store<T>) -> Bool {
+  every stack: Stack<T> { @same_stack(other, stack) }
+}
+
+spec fn Store.only_cell_changed(self, before: Store<T>, cell: Cell<T>) -> Bool {
+  @has_cell(cell) == before.has_cell(cell)
+    and (every other: Cell<T> { other == cell or @same_cell(before, other) })
+    and @same_counters(before)
+    and @same_stacks(before)
+}
+
+spec fn Store.only_counter_changed(self, before: Store<T>, counter: Counter) -> Bool {
+  (every other: Counter { other == counter or @same_counter(before, other) })
+    and @same_cells(before)
+    and @same_stacks(before)
+}
+
+spec fn Store.only_top_changed(self, before: Store<T>, stack: Stack<T>) -> Bool {
+  @same_bottom(before, stack)
+    and (every other: Stack<T> { other == stack or @same_stack(before, other) })
+    and @same_cells(before)
+    and @same_counters(before)
 }
