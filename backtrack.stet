@@ -46,7 +46,14 @@ Overflow is Shown {
 // Owns counters, and cells and stacks that hold a T. To hold several kinds of value, make T a
 // variant.
 pub type Store<T: Owned> { trail: Trail<T>, next_id: Int }
-  claim @trail.is_valid()
+  claim @trail.is_valid() and @has_only_given_ids()
+  // `attempt` is left out since its action could do anything, even replace the store.
+  claim every pub method except [attempt] {
+    @keeps_snapshots(old self) and @revives_nothing(old self)
+  }
+  claim every pub method except [attempt, checkpoint, commit, rollback] {
+    identical(@trail.levels, old @trail.levels)
+  }
 
 pub fn Store.new() -> Store<T> {
   claim result.depth() == 0 and result.trail_size() == 0
@@ -61,6 +68,12 @@ fn Store.new_id(edit self) -> Int {
 
 // Opens a checkpoint inside those that are already open. It takes constant time.
 pub fn Store.checkpoint(edit self) -> Checkpoint {
+  claim @remembers(result, old self) and @reads_like(old self)
+  claim not (old self).is_open(result) and @depth() == (old self).depth() + 1
+  claim every other: Checkpoint {
+    other == result or @is_open(other) == (old self).is_open(other)
+  }
+
   checkpoint = Checkpoint { index: @depth(), id: @new_id() }
   @trail.open_level(checkpoint.id)
   checkpoint
@@ -69,15 +82,48 @@ pub fn Store.checkpoint(edit self) -> Checkpoint {
 // Restores what was there at the checkpoint, and removes whatever was made since. It closes the
 // checkpoint, and any that are inside it.
 pub fn Store.rollback(edit self, checkpoint: Checkpoint) fails ClosedCheckpoint {
+  claim fails == not (old self).is_open(checkpoint)
+  claim if fails { identical(self, old self) } else { @closed_from(old self, checkpoint) }
+  claim every then: Store<T> {
+    if (old self).remembers(checkpoint, then) { @reads_like(then) }
+  }
+
   if not @is_open(checkpoint) { fail ClosedCheckpoint {} }
-  while @depth() > checkpoint.index { @trail.undo_level() }
+  while @depth() > checkpoint.index {
+    invariant checkpoint.index <= @depth() <= (old self).depth()
+    invariant identical(@trail.levels, (old @trail.levels)[..@depth()])
+    invariant @depth() == (old self).depth()
+      or @trail.slots.equals((old @trail.levels)[@depth()].snapshot)
+    invariant @trail.is_valid() and (old @trail.slots).extends(@trail.slots)
+
+    @trail.undo_level()
+  }
+
+  prove every then: Store<T> {
+    if (old self).remembers(checkpoint, then) { @reads_like(then) }
+  } by {
+    equal_slots_read_alike(self, then)
+  }
 }
 
 // Keeps what has changed since the checkpoint, though an outer one can still take it back. It
 // closes the checkpoint, and any that are inside it.
 pub fn Store.commit(edit self, checkpoint: Checkpoint) fails ClosedCheckpoint {
+  claim fails == not (old self).is_open(checkpoint)
+  claim if fails { identical(self, old self) } else { @closed_from(old self, checkpoint) }
+  claim @reads_like(old self) and @trail_size() <= (old self).trail_size()
+
   if not @is_open(checkpoint) { fail ClosedCheckpoint {} }
-  while @depth() > checkpoint.index { @trail.merge_level() }
+  while @depth() > checkpoint.index {
+    invariant checkpoint.index <= @depth() <= (old self).depth()
+    invariant identical(@trail.levels, (old @trail.levels)[..@depth()])
+    invariant @trail.is_valid() and @trail.slots.equals(old @trail.slots)
+    invariant @trail_size() <= (old self).trail_size()
+
+    @trail.merge_level()
+  }
+
+  proof equal_slots_read_alike(self, old self)
 }
 
 // Runs `action` under a checkpoint of its own. If it returns, its changes are committed. If it
@@ -296,8 +342,58 @@ pub fn Store.truncate(edit self, stack: Stack<T>, size: Size) fails StaleHandle 
   }
 }
 
-// The claims are written in terms of these definitions, which are never compiled. They compare two
-// stores through the calls that a user has.
+// The claims are written in terms of these definitions, which are never compiled.
+
+// No handle can tell the two stores apart.
+pub spec fn Store.reads_like(self, other: Store<T>) -> Bool {
+  @same_cells(other) and @same_counters(other) and @same_stacks(other)
+}
+
+// The checkpoint is open, and was set when the store held what `then` holds.
+pub spec fn Store.remembers(self, checkpoint: Checkpoint, then: Store<T>) -> Bool {
+  @is_open(checkpoint) and identical(@trail.levels[checkpoint.index].snapshot, then.trail.slots)
+}
+
+// A checkpoint stands for the same contents for as long as it's open.
+spec fn Store.keeps_snapshots(self, before: Store<T>) -> Bool {
+  every depth in 0..min(@depth(), before.depth()) {
+    identical(@trail.levels[depth], before.trail.levels[depth])
+  }
+}
+
+// The checkpoint and those inside it have been closed, and those around it are still open.
+spec fn Store.closed_from(self, before: Store<T>, checkpoint: Checkpoint) -> Bool {
+  @depth() == checkpoint.index and every other: Checkpoint {
+    @is_open(other) == (before.is_open(other) and other.index < checkpoint.index)
+  }
+}
+
+// Whether this id has been given out, to a handle or a checkpoint.
+spec fn Store.has_given(self, id: Int) -> Bool { id < @next_id }
+
+spec fn Store.has_only_given_ids(self) -> Bool {
+  (every level in @trail.levels { @has_given(level.id) })
+    and (every cell in @trail.slots.cells { @has_given(cell.id) })
+    and (every counter in @trail.slots.counters { @has_given(counter.id) })
+    and (every stack in @trail.slots.stacks { @has_given(stack.id) })
+}
+
+// A closed checkpoint stays closed, and a stale handle stays stale.
+pub spec fn Store.revives_nothing(self, before: Store<T>) -> Bool {
+  before.next_id <= @next_id
+    and (every checkpoint: Checkpoint {
+      if before.has_given(checkpoint.id) and @is_open(checkpoint) { before.is_open(checkpoint) }
+    })
+    and (every cell: Cell<T> {
+      if before.has_given(cell.id) and @has_cell(cell) { before.has_cell(cell) }
+    })
+    and (every counter: Counter {
+      if before.has_given(counter.id) and @has_counter(counter) { before.has_counter(counter) }
+    })
+    and (every stack: Stack<T> {
+      if before.has_given(stack.id) and @has_stack(stack) { before.has_stack(stack) }
+    })
+}
 
 // What each reading call returns, or none if it refuses the handle.
 spec fn Store.found_value(self, cell: Cell<T>) -> T? {
@@ -365,4 +461,34 @@ spec fn Store.only_top_changed(self, before: Store<T>, stack: Stack<T>) -> Bool 
     and (every other: Stack<T> { other == stack or @same_stack(before, other) })
     and @same_cells(before)
     and @same_counters(before)
+}
+
+proof fn equal_slots_read_alike<T: Owned>(a: Store<T>, b: Store<T>) {
+  require a.trail.slots.equals(b.trail.slots)
+  claim a.reads_like(b)
+
+  prove every cell: Cell<T> { a.same_cell(b, cell) } by {
+    prove identical(
+      a.trail.slots.content(:cell(cell.index)),
+      b.trail.slots.content(:cell(cell.index)),
+    )
+  }
+
+  prove every counter: Counter { a.same_counter(b, counter) } by {
+    prove identical(
+      a.trail.slots.content(:counter(counter.index)),
+      b.trail.slots.content(:counter(counter.index)),
+    )
+  }
+
+  prove every stack: Stack<T> { a.same_stack(b, stack) } by {
+    prove every position: Size {
+      identical(a.found_item(stack, position), b.found_item(stack, position))
+    } by {
+      prove identical(
+        a.trail.slots.content(:item(stack.index, position)),
+        b.trail.slots.content(:item(stack.index, position)),
+      )
+    }
+  }
 }

@@ -187,7 +187,7 @@ pub fn Trail.merge_level(edit self) {
   proved require @is_valid()
   claim @is_valid()
   claim identical(@levels, (old @levels)[..old @levels.size - 1])
-  claim @slots.equals(old @slots)
+  claim @slots.equals(old @slots) and @saves.size <= old @saves.size
 
   inner = @levels.pop() else panic("the store checks that a level is open")
   outer = @levels.last() else {
