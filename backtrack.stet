@@ -355,7 +355,7 @@ pub spec fn Store.remembers(self, checkpoint: Checkpoint, then: Store<T>) -> Boo
 }
 
 // A checkpoint stands for the same contents for as long as it's open.
-spec fn Store.keeps_snapshots(self, before: Store<T>) -> Bool {
+pub spec fn Store.keeps_snapshots(self, before: Store<T>) -> Bool {
   every depth in 0..min(@depth(), before.depth()) {
     identical(@trail.levels[depth], before.trail.levels[depth])
   }

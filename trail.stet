@@ -327,3 +327,15 @@ spec fn Trail.is_merging(self, before: Trail<T>) -> Bool {
     and (every at in 0..start { identical(@saves[at], before.saves[at]) })
     and every at in start..@saves.size { @saves[at].previous < start }
 }
+
+// No level has two saves of the same slot, so a rollback restores each slot at most once per level.
+pub proof fn no_level_saves_a_slot_twice<T: Owned>(
+  trail: Trail<T>,
+  depth: Size,
+  first: Size,
+  second: Size,
+) {
+  require trail.is_valid() and depth < trail.levels.size
+  require trail.level_start(depth) <= first < second < trail.level_start(depth + 1)
+  claim trail.saves[first].content.place() != trail.saves[second].content.place()
+}

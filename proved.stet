@@ -1,0 +1,97 @@
+// Laws about any number of calls. This file is only here for its proofs, and the package's users
+// can't import it.
+import ./backtrack { Cell, Checkpoint, Counter, Stack, Store }
+
+// Any call that changes a store. Its handle may be good, stale or not made yet.
+pub type Call =
+  | checkpoint
+  | commit(Checkpoint)
+  | rollback(Checkpoint)
+  | new_cell(Text)
+  | set(Cell<Text>, Text)
+  | update(Cell<Text>, Text)
+  | new_counter(Int)
+  | set_count(Counter, Int)
+  | add(Counter, Int)
+  | new_stack
+  | push(Stack<Text>, Text)
+  | pop(Stack<Text>)
+  | truncate(Stack<Text>, Size)
+
+// Whatever happens after a checkpoint, including inner commits, rolling back to it gives a store
+// that reads just like a copy made at the time. Rollback's own claim says that it
+// succeeds unless the calls closed the checkpoint.
+pub fn rollback_matches_a_copy(edit store: Store<Text>, calls: [Call]) {
+  claim if succeeds {
+    store.reads_like(old store) and store.depth() == (old store).depth()
+  }
+
+  checkpoint = store.checkpoint()
+  spec opened = store
+  for call in calls {
+    invariant store.revives_nothing(opened)
+    invariant if store.is_open(checkpoint) { store.remembers(checkpoint, old store) }
+
+    make(edit store, call) catch _ {}
+  }
+
+  store.rollback(checkpoint)
+}
+
+// Once a checkpoint is closed, nothing opens it again.
+pub fn closed_for_good(edit store: Store<Text>, checkpoint: Checkpoint, keep: Bool, calls: [Call]) {
+  claim if (old store).is_open(checkpoint) { succeeds and not store.is_open(checkpoint) }
+
+  if keep { store.commit(checkpoint) } else { store.rollback(checkpoint) }
+  make_all(edit store, calls)
+}
+
+// What was made after a checkpoint is gone once that's rolled back, whatever is made later.
+pub fn removed_for_good(
+  edit store: Store<Text>,
+  calls: [Call],
+) -> (Cell<Text>, Counter, Stack<Text>) {
+  claim succeeds
+    and not store.has_cell(result.0)
+    and not store.has_counter(result.1)
+    and not store.has_stack(result.2)
+
+  checkpoint = store.checkpoint()
+  handles = (store.new_cell(""), store.new_counter(), store.new_stack())
+  store.rollback(checkpoint)
+  make_all(edit store, calls)
+  handles
+}
+
+// The claims of a generic function are only proved if something calls it.
+pub fn list_items(store: Store<Text>, stack: Stack<Text>) -> List<Text> { store.items(stack) }
+
+fn make_all(edit store: Store<Text>, calls: [Call]) {
+  claim store.revives_nothing(old store)
+
+  for call in calls {
+    invariant store.revives_nothing(old store)
+
+    make(edit store, call) catch _ {}
+  }
+}
+
+fn make(edit store: Store<Text>, call: Call) {
+  claim store.revives_nothing(old store) and store.keeps_snapshots(old store)
+
+  match call {
+    :checkpoint => _ = store.checkpoint()
+    :commit(checkpoint) => store.commit(checkpoint)
+    :rollback(checkpoint) => store.rollback(checkpoint)
+    :new_cell(value) => _ = store.new_cell(value)
+    :set(cell, value) => store.set(cell, value)
+    :update(cell, suffix) => store.update(cell, (edit text) => text.add(suffix))
+    :new_counter(start) => _ = store.new_counter(start)
+    :set_count(counter, count) => store.set_count(counter, count)
+    :add(counter, amount) => store.add(counter, amount)
+    :new_stack => _ = store.new_stack()
+    :push(stack, item) => store.push(stack, item)
+    :pop(stack) => _ = store.pop(stack)
+    :truncate(stack, size) => store.truncate(stack, size)
+  }
+}
