@@ -82,6 +82,8 @@ pub fn Store.checkpoint(edit self) -> Checkpoint {
 // Restores what was there at the checkpoint, and removes whatever was made since. It closes the
 // checkpoint, and any that are inside it.
 pub fn Store.rollback(edit self, checkpoint: Checkpoint) fails ClosedCheckpoint {
+  claim never panics
+  claim terminates
   claim fails == not (old self).is_open(checkpoint)
   claim if fails { identical(self, old self) } else { @closed_from(old self, checkpoint) }
   claim every then: Store<T> {
@@ -109,6 +111,8 @@ pub fn Store.rollback(edit self, checkpoint: Checkpoint) fails ClosedCheckpoint 
 // Keeps what has changed since the checkpoint, though an outer one can still take it back. It
 // closes the checkpoint, and any that are inside it.
 pub fn Store.commit(edit self, checkpoint: Checkpoint) fails ClosedCheckpoint {
+  claim never panics
+  claim terminates
   claim fails == not (old self).is_open(checkpoint)
   claim if fails { identical(self, old self) } else { @closed_from(old self, checkpoint) }
   claim @reads_like(old self) and @trail_size() <= (old self).trail_size()
@@ -168,6 +172,7 @@ pub fn Store.has_cell(self, cell: Cell<T>) -> Bool {
 
 // Returns the cell's value, without copying it.
 pub fn Store.get(self, cell: Cell<T>) -> read T fails StaleHandle {
+  claim never panics
   claim fails == not @has_cell(cell)
 
   if not @has_cell(cell) { fail StaleHandle {} }
@@ -175,6 +180,7 @@ pub fn Store.get(self, cell: Cell<T>) -> read T fails StaleHandle {
 }
 
 pub fn Store.set(edit self, cell: Cell<T>, take value: T) fails StaleHandle {
+  claim never panics
   claim fails == not (old self).has_cell(cell)
   claim if fails { identical(self, old self) }
   claim if succeeds { identical(@get(cell), old value) }
@@ -211,6 +217,7 @@ pub fn Store.has_counter(self, counter: Counter) -> Bool {
 }
 
 pub fn Store.count(self, counter: Counter) -> Int fails StaleHandle {
+  claim never panics
   claim fails == not @has_counter(counter)
 
   if not @has_counter(counter) { fail StaleHandle {} }
@@ -218,6 +225,7 @@ pub fn Store.count(self, counter: Counter) -> Int fails StaleHandle {
 }
 
 pub fn Store.set_count(edit self, counter: Counter, count: Int) fails StaleHandle {
+  claim never panics
   claim fails == not (old self).has_counter(counter)
   claim if fails { identical(self, old self) }
   claim if succeeds { @count(counter) == count }
@@ -229,6 +237,7 @@ pub fn Store.set_count(edit self, counter: Counter, count: Int) fails StaleHandl
 
 // Adds to a counter. The amount may be negative.
 pub fn Store.add(edit self, counter: Counter, amount: Int) fails StaleHandle | Overflow {
+  claim never panics
   claim succeeds
     == ((old self).has_counter(counter)
       and Int.min_value() <= (old self).count(counter) + amount <= Int.max_value())
@@ -258,6 +267,7 @@ pub fn Store.has_stack(self, stack: Stack<T>) -> Bool {
 
 // How many items the stack has.
 pub fn Store.size(self, stack: Stack<T>) -> Size fails StaleHandle {
+  claim never panics
   claim fails == not @has_stack(stack)
 
   if not @has_stack(stack) { fail StaleHandle {} }
@@ -267,6 +277,7 @@ pub fn Store.size(self, stack: Stack<T>) -> Size fails StaleHandle {
 // Returns the item at a position, without copying it, or none if there's none there. The bottom
 // item is at 0.
 pub fn Store.item(self, stack: Stack<T>, position: Int) -> read T? fails StaleHandle {
+  claim never panics
   claim fails == not @has_stack(stack)
   claim if succeeds { (result is not none) == (0 <= position < @size(stack)) }
 
@@ -277,6 +288,7 @@ pub fn Store.item(self, stack: Stack<T>, position: Int) -> read T? fails StaleHa
 
 // Returns the top item, without copying it, or none if the stack is empty.
 pub fn Store.top(self, stack: Stack<T>) -> read T? fails StaleHandle {
+  claim never panics
   claim fails == not @has_stack(stack)
   claim if succeeds { identical(result, @item(stack, @size(stack) - 1)) }
 
@@ -285,6 +297,7 @@ pub fn Store.top(self, stack: Stack<T>) -> read T? fails StaleHandle {
 
 // Returns a copy of all the items, from the bottom to the top.
 pub fn Store.items<T: Owned + Copy>(self, stack: Stack<T>) -> List<T> fails StaleHandle {
+  claim never panics
   claim fails == not @has_stack(stack)
   claim if succeeds { result.size == @size(stack) }
   claim if succeeds {
@@ -300,6 +313,7 @@ pub fn Store.items<T: Owned + Copy>(self, stack: Stack<T>) -> List<T> fails Stal
 }
 
 pub fn Store.push(edit self, stack: Stack<T>, take item: T) fails StaleHandle {
+  claim never panics
   claim fails == not (old self).has_stack(stack)
   claim if fails { identical(self, old self) }
   claim if succeeds {
@@ -315,6 +329,7 @@ pub fn Store.push(edit self, stack: Stack<T>, take item: T) fails StaleHandle {
 // Removes the top item and returns it, or returns none if the stack is empty. The item is copied
 // only if it was pushed before the innermost open checkpoint, which may still need it.
 pub fn Store.pop<T: Owned + Copy>(edit self, stack: Stack<T>) -> T? fails StaleHandle {
+  claim never panics
   claim fails == not (old self).has_stack(stack)
   claim if fails { identical(self, old self) }
   claim if succeeds {
@@ -329,13 +344,16 @@ pub fn Store.pop<T: Owned + Copy>(edit self, stack: Stack<T>) -> T? fails StaleH
 
 // Removes items from the top until at most `size` are left. It copies none of them.
 pub fn Store.truncate(edit self, stack: Stack<T>, size: Size) fails StaleHandle {
+  claim never panics
   claim fails == not (old self).has_stack(stack)
   claim if fails { identical(self, old self) }
   claim if succeeds { @size(stack) == min((old self).size(stack), size) }
   claim @only_top_changed(old self, stack)
 
-  for dropped in size..@size(stack) {
-    invariant @has_stack(stack) and @size(stack) == (old self).size(stack) - (dropped - size)
+  if not @has_stack(stack) { fail StaleHandle {} }
+  while @size(stack) > size {
+    invariant @has_stack(stack) and @trail.is_valid() and @trail.slots.has_ids_of(old @trail.slots)
+    invariant min((old self).size(stack), size) <= @size(stack) <= (old self).size(stack)
     invariant @only_top_changed(old self, stack)
 
     @trail.drop_top(stack.index)

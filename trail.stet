@@ -88,14 +88,15 @@ pub fn Trail.push(edit self, index: Size, take item: T) {
 }
 
 pub fn Trail.drop_top(edit self, index: Size) {
-  proved require @is_valid()
-  claim @is_valid()
+  proved require @is_valid() and index < @slots.stacks.size and @slots.stacks[index].size > 0
+  claim never panics
+  claim @is_valid() and @slots.stacks[index].size == old @slots.stacks[index].size - 1
 
   @write(:item(index, @slots.stacks[index].size - 1, none))
 }
 
 pub fn Trail.pop<T: Owned + Copy>(edit self, index: Size) -> T? {
-  proved require @is_valid()
+  proved require @is_valid() and index < @slots.stacks.size and @slots.stacks[index].size > 0
   claim @is_valid()
 
   position = @slots.stacks[index].size - 1
