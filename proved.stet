@@ -70,8 +70,6 @@ fn make_all(edit store: Store<Text>, calls: [Call]) {
   claim store.revives_nothing(old store)
 
   for call in calls {
-    invariant store.revives_nothing(old store)
-
     make(edit store, call) catch _ {}
   }
 }

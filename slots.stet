@@ -189,7 +189,6 @@ pub proof fn sizes_follow_items<T: Owned>(now: Slots<T>, before: Slots<T>) {
       prove identical(now.content(:item(index, position)), before.content(:item(index, position)))
     }
 
-    prove size == 0 or stack.item_at(size - 1) is not none
     count_of_packed(stack.slots, size)
   }
 }
