@@ -11,3 +11,8 @@
 4. Using a closed checkpoint is refused and changes nothing, even if a newer one has taken its place.
 5. A handle to something that a rollback removed is refused, and never reaches whatever was made later.
 6. However often I write a cell, it's saved at most once per level, so a rollback costs only what I changed.
+
+## Other rules
+- A write counts as a change even if the value is the same as before, since a T needn't have `==`.
+- If `update`'s closure fails, what it has done to the value stays until a rollback.
+- If `attempt`'s closure closes an outer checkpoint, `attempt` fails with `ClosedCheckpoint`, since it has nothing left to commit or roll back. Checkpoints that the closure leaves open are closed with the attempt's own.
