@@ -345,6 +345,7 @@ pub fn Store.pop<T: Owned + Copy>(edit self, stack: Stack<T>) -> T? fails StaleH
 // Removes items from the top until at most `size` are left. It copies none of them.
 pub fn Store.truncate(edit self, stack: Stack<T>, size: Size) fails StaleHandle {
   claim never panics
+  claim terminates
   claim fails == not (old self).has_stack(stack)
   claim if fails { identical(self, old self) }
   claim if succeeds { @size(stack) == min((old self).size(stack), size) }
