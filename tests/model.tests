@@ -12,8 +12,9 @@ data World {
 
 type Written = cell(Int) | counter(Int) | item(Int, Int)
 
-// An open checkpoint, with the world as it was then, and what its level has written since.
-data Snapshot { number: Int, world: World, written: Set<Written> = Set() }
+// An open checkpoint, with the world as it was then, and what its level has written since. An
+// attempt's checkpoint has no number, since nobody else is given it.
+data Snapshot { number: Int?, world: World, written: Set<Written> = Set() }
 
 data Model { world: World = World {}, snapshots: List<Snapshot> = [] }
 
@@ -36,14 +37,20 @@ fn Model.commit(edit self, level: Size) {
   }
 }
 
+// How a closure ends, once it has made its changes.
+type Ending = finish | give_up
+
+data GaveUp {}
+
 // A step's first number picks a handle or a checkpoint.
 type Step =
   | checkpoint
   | commit(u8)
   | rollback(u8)
+  | attempt(List<Step>, Ending)
   | new_cell(u8)
   | set(u8, u8)
-  | update(u8)
+  | update(u8, Ending)
   | new_counter(i8)
   | set_count(u8, i8)
   | add(u8, i8)
@@ -97,6 +104,7 @@ fn Pair.run(edit self, step: Step) {
       @store.rollback(@checkpoints[n])
       @model.rollback(level)
     }
+    :attempt(steps, ending) => @run_attempt(steps, ending)
     :new_cell(value) => {
       @model.world.cells[@cells.size] = "{value}"
       @cells.push(@store.new_cell("{value}"))
@@ -112,14 +120,22 @@ fn Pair.run(edit self, step: Step) {
       cell = "{value}"
       @model.note(:cell(n))
     }
-    :update(pick) => {
+    :update(pick, ending) => {
       n = picked(@cells.size, pick)
       edit cell = @model.world.cells.get(n) else {
         expect @store.update(@cells[n], (edit text) => text.add("!")) fails StaleHandle {}
         return
       }
 
-      @store.update(@cells[n], (edit text) => text.add("!"))
+      var seen = Ending.finish
+      @store.update(@cells[n], (edit text) => {
+        text.add("!")
+        if ending == :give_up { fail GaveUp {} }
+      }) catch GaveUp(_) {
+        seen = :give_up
+      }
+
+      expect seen == ending
       cell.add("!")
       @model.note(:cell(n))
     }
@@ -190,6 +206,42 @@ fn Pair.run(edit self, step: Step) {
   }
 }
 
+type Outcome = answered(Int) | gave_up | closed
+
+// The steps may be any at all, so they can nest attempts, leave checkpoints open, and close the
+// ones around this attempt.
+fn Pair.run_attempt(edit self, steps: [Step], ending: Ending) {
+  level = @model.snapshots.size
+  @model.snapshots.push(Snapshot { number: none, world: @model.world })
+
+  // The pair needs its store to take the steps, so it borrows it back from the attempt.
+  var store = replace(edit @store, Store<Text>.new())
+  outcome = store.attempt((edit trial) => {
+    swap(edit @store, edit trial)
+    @run_all(steps) catch refusal { panic("the model allows a step that failed: {refusal}") }
+    swap(edit @store, edit trial)
+    if ending == :give_up { fail GaveUp {} }
+    Outcome.answered(steps.size)
+  }) catch failure {
+    match failure {
+      GaveUp(_) => Outcome.gave_up
+      ClosedCheckpoint(_) => Outcome.closed
+    }
+  }
+
+  @store = store
+  is_still_open = @model.snapshots.get(level) is some(snapshot) and snapshot.number is none
+  if not is_still_open {
+    expect outcome == :closed
+  } else if ending == :finish {
+    expect outcome == :answered(steps.size)
+    @model.commit(level)
+  } else {
+    expect outcome == :gave_up
+    @model.rollback(level)
+  }
+}
+
 fn Pair.expect_agreement(self) {
   var seen = World {}
   for n, cell in @cells {
@@ -227,7 +279,7 @@ fn Pair.run_all(edit self, steps: [Step]) {
 // Rolls back one level at a time, to bring out any save that's wrong.
 fn Pair.unwind(edit self) {
   while @model.snapshots.last() is some(snapshot) {
-    @store.rollback(@checkpoints[snapshot.number])
+    @store.rollback(@checkpoints[snapshot.number else panic("every attempt has ended")])
     @model.rollback(@model.snapshots.size - 1)
     @expect_agreement()
   }
@@ -239,30 +291,53 @@ test "the store agrees with one that's copied at each checkpoint" (steps: List<S
   pair.unwind()
 }
 
+// Any step but an attempt. It mostly closes the innermost checkpoint, so that nests get deep.
+fn Pair.random_step(self, edit rng: random.Rng) -> Step {
+  pick = u8(rng.below(6))
+  value = u8(rng.below(100))
+  innermost = u8(@checkpoints.size - 1 - (@model.snapshots.last()?.number else 0))
+  match rng.below(40) {
+    0..=7 => :checkpoint
+    8..=11 => :commit(innermost)
+    12..=13 => :rollback(innermost)
+    14 => if value < 50 { :commit(pick) } else { :rollback(pick) }
+    15 => [Step.new_cell(value), :new_counter(1), :new_stack][value % 3]
+    16..=20 => :set(pick, value)
+    21..=22 => :update(pick, Ending.all[value % 2])
+    23..=26 => :add(pick, i8(value))
+    27..=33 => :push(pick, value)
+    34..=38 => :pop(pick)
+    else => :truncate(pick, value % 4)
+  }
+}
+
+// An attempt of a few steps, among which are other attempts until `depth` runs out.
+fn Pair.random_attempt(self, edit rng: random.Rng, depth: Int) -> Step {
+  var steps = List<Step>()
+  for _ in 0..rng.below(6) {
+    is_nested = depth > 0 and rng.below(3) == 0
+    steps.push(
+      if is_nested { @random_attempt(edit rng, depth - 1) } else { @random_step(edit rng) }
+    )
+  }
+
+  :attempt(steps, Ending.all[rng.below(2)])
+}
+
 // Generated lists are short, and close most of their checkpoints early. These runs are long, nest
 // deeply, and mostly commit the innermost checkpoint, so that levels of all sizes get merged.
 test "they agree over long runs with deep nests" {
   var rng = random.new(each(0..40)), pair = Pair.new()
   for _ in 0..3 { pair.run_all([:new_cell(0), :new_counter(0), :new_stack]) }
-  for _ in 0..400 {
-    pick = u8(rng.below(6))
-    value = u8(rng.below(100))
-    innermost = u8(pair.checkpoints.size - 1 - (pair.model.snapshots.last()?.number else 0))
-    step: Step = match rng.below(40) {
-      0..=7 => :checkpoint
-      8..=11 => :commit(innermost)
-      12..=13 => :rollback(innermost)
-      14 => if value < 50 { :commit(pick) } else { :rollback(pick) }
-      15 => [Step.new_cell(value), :new_counter(1), :new_stack][value % 3]
-      16..=20 => :set(pick, value)
-      21..=22 => :update(pick)
-      23..=26 => :add(pick, i8(value))
-      27..=33 => :push(pick, value)
-      34..=38 => :pop(pick)
-      else => :truncate(pick, value % 4)
-    }
+  for _ in 0..400 { pair.run_all([pair.random_step(edit rng)]) }
+  pair.unwind()
+}
 
-    pair.run_all([step])
+test "they agree over long runs of nested attempts" {
+  var rng = random.new(each(0..40)), pair = Pair.new()
+  for _ in 0..3 { pair.run_all([:new_cell(0), :new_counter(0), :new_stack]) }
+  for _ in 0..50 {
+    pair.run_all([pair.random_step(edit rng), pair.random_attempt(edit rng, 3)])
   }
 
   pair.unwind()
