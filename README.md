@@ -45,7 +45,7 @@ A `Store<T>` keeps a T in each cell and stack item, and an Int in each counter. 
 
 - **A commit or a rollback closes the checkpoint,** and any inside it. Using a closed one fails with `ClosedCheckpoint`, and changes nothing.
 - **A rollback removes the cells, counters and stacks that were made after its checkpoint.** Using their handles fails with `StaleHandle`, and changes nothing.
-- **Handles and checkpoints are small values that you can copy and store.** They belong to the store that made them, and to later copies of it. Another store can't always tell them from its own, so don't mix them.
+- **Handles and checkpoints are small values that you can copy and store.** They belong to the store that made them, and to copies of it that are made afterward. Another store, even an earlier copy, can't always tell them from its own, so don't mix them.
 
 ## Cost
 Each cell, counter and stack position is saved at most once per level, even after inner levels are committed into it. A rollback takes one step for each save and each thing that it removes. A commit goes over the smaller of the two levels that it joins, or over all the saves if it closes the outermost. `items` and `truncate` take a step for each item, and the other calls take constant time (amortized).

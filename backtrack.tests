@@ -273,3 +273,53 @@ test "an attempt says so if its action closed its checkpoint" {
     if should_fail { fail DeadEnd {} }
   }) fails ClosedCheckpoint {}
 }
+
+test "handles and checkpoints work in a later copy, which leaves its original alone" {
+  var original = Store<Text>.new()
+  name = original.new_cell("first")
+  total = original.new_counter(1)
+  stack = stack_of(edit original, ["a", "b"])
+  checkpoint = original.checkpoint()
+  original.set(name, "second")
+  original.add(total, 1)
+  _ = original.pop(stack)
+
+  var duplicate = copy original
+  expect duplicate.get(name) == "second" and duplicate.count(total) == 2
+  duplicate.push(stack, "c")
+  expect duplicate.items(stack) == ["a", "c"]
+  duplicate.rollback(checkpoint)
+  expect original.get(name) == "second" and original.count(total) == 2
+  expect original.items(stack) == ["a"] and original.is_open(checkpoint)
+
+  original.commit(checkpoint)
+  expect duplicate.get(name) == "first" and duplicate.count(total) == 1
+  expect duplicate.items(stack) == ["a", "b"]
+}
+
+test "what's stale or closed in a store stays so in its copy" {
+  var original = Store<Text>.new()
+  closed = original.checkpoint()
+  removed = original.new_cell("removed")
+  original.rollback(closed)
+
+  var duplicate = copy original
+  _ = duplicate.checkpoint()
+  _ = duplicate.new_cell("newer")
+  expect duplicate.get(removed) fails StaleHandle {}
+  expect duplicate.rollback(closed) fails ClosedCheckpoint {}
+}
+
+test "an attempt says so if its action put back a copy from before it" {
+  should_fail = each(false, true)
+  var store = Store<Int>.new()
+  cell = store.new_cell(1)
+  earlier = copy store
+  expect store.attempt((edit trial) => {
+    trial.set(cell, 2)
+    trial = earlier
+    if should_fail { fail DeadEnd {} }
+  }) fails ClosedCheckpoint {}
+
+  expect store.get(cell) == 1 and store.depth() == 0
+}

@@ -342,3 +342,37 @@ test "they agree over long runs of nested attempts" {
 
   pair.unwind()
 }
+
+// A copy is given all the handles and checkpoints that its original had. The two then take turns,
+// so that anything that they still shared would show.
+test "a store and its copy each agree with a model of their own" (
+  before: List<Step>,
+  turns: List<(Step, Step)>,
+) {
+  var original = Pair.new()
+  original.run_all(before)
+  var duplicate = copy original
+  for (first, second) in turns {
+    original.run_all([first])
+    duplicate.run_all([second])
+  }
+
+  original.unwind()
+  duplicate.expect_agreement()
+  duplicate.unwind()
+}
+
+test "they agree when a long run is handed from copy to copy" {
+  var rng = random.new(each(0..20)), pair = Pair.new()
+  for _ in 0..10 {
+    for _ in 0..20 { pair.run_all([pair.random_step(edit rng)]) }
+
+    // The original is rolled all the way back, and the run carries on in its copy.
+    duplicate = copy pair
+    pair.unwind()
+    pair = duplicate
+    pair.expect_agreement()
+  }
+
+  pair.unwind()
+}
