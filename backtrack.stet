@@ -5,6 +5,7 @@
 
 pub module
 
+import ./slots { Place }
 import ./trail { Trail }
 
 // Each handle has a position and an id. A rollback frees positions for reuse, but an id is only
@@ -352,13 +353,8 @@ pub fn Store.truncate(edit self, stack: Stack<T>, size: Size) fails StaleHandle 
   claim @only_top_changed(old self, stack)
 
   if not @has_stack(stack) { fail StaleHandle {} }
-  while @size(stack) > size {
-    invariant @has_stack(stack) and @trail.is_valid() and @trail.slots.has_ids_of(old @trail.slots)
-    invariant min((old self).size(stack), size) <= @size(stack) <= (old self).size(stack)
-    invariant @only_top_changed(old self, stack)
-
-    @trail.drop_top(stack.index)
-  }
+  @trail.truncate(stack.index, size)
+  proof shortened_slots_read_alike(self, old self, stack)
 }
 
 // The claims are written in terms of these definitions, which are never compiled.
@@ -508,6 +504,31 @@ proof fn equal_slots_read_alike<T: Owned>(a: Store<T>, b: Store<T>) {
         a.trail.slots.content(:item(stack.index, position)),
         b.trail.slots.content(:item(stack.index, position)),
       )
+    }
+  }
+}
+
+proof fn shortened_slots_read_alike<T: Owned>(now: Store<T>, before: Store<T>, stack: Stack<T>) {
+  require before.has_stack(stack) and now.trail.slots.has_ids_of(before.trail.slots)
+  require now.trail.slots.differs_only_from(before.trail.slots, stack.index, now.size(stack))
+  claim now.only_top_changed(before, stack)
+
+  a = now.trail.slots
+  b = before.trail.slots
+  prove every cell: Cell<T> { now.same_cell(before, cell) } by {
+    prove identical(a.content(:cell(cell.index)), b.content(:cell(cell.index)))
+  }
+
+  prove every counter: Counter { now.same_counter(before, counter) } by {
+    prove identical(a.content(:counter(counter.index)), b.content(:counter(counter.index)))
+  }
+
+  prove every other: Stack<T> { now.same_bottom(before, other) } by {
+    prove every position in 0..(now.found_size(other) else 0) {
+      identical(now.found_item(other, position), before.found_item(other, position))
+    } by {
+      place = Place.item(other.index, position)
+      prove identical(a.content(place), b.content(place))
     }
   }
 }

@@ -175,6 +175,18 @@ pub spec fn Slots.equals(self, other: Slots<T>) -> Bool {
     and (every i, stack in other.stacks { @stacks[i].size == stack.size })
 }
 
+// The two are the same, except in the stack at `index`, from the position `start` up.
+pub spec fn Slots.differs_only_from(self, other: Slots<T>, index: Int, start: Int) -> Bool {
+  (every place: Place {
+    place.is_in_stack(index, start) or identical(@content(place), other.content(place))
+  }) and every i, stack in other.stacks { i == index or @stacks.get(i)?.size == stack.size }
+}
+
+// Whether this is in the stack at `index`, at the position `start` or above.
+pub spec fn Place.is_in_stack(self, index: Int, start: Int) -> Bool {
+  self is :item(stack, position) and stack == index and position >= start
+}
+
 // Once a rollback has restored every item, each stack has its old size again, and no gaps.
 pub proof fn sizes_follow_items<T: Owned>(now: Slots<T>, before: Slots<T>) {
   require now.has_ids_of(before) and now.is_counted() and before.is_packed()

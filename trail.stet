@@ -87,7 +87,18 @@ pub fn Trail.push(edit self, index: Size, take item: T) {
   @write(:item(index, position, item))
 }
 
-pub fn Trail.drop_top(edit self, index: Size) {
+pub fn Trail.truncate(edit self, index: Size, size: Size) {
+  proved require @is_valid() and index < @slots.stacks.size
+  claim never panics
+  claim terminates
+  claim @is_valid() and @slots.has_ids_of(old @slots) and identical(@levels, old @levels)
+  claim @slots.stacks[index].size == min(old @slots.stacks[index].size, size)
+  claim @slots.differs_only_from(old @slots, index, @slots.stacks[index].size)
+
+  while @slots.stacks[index].size > size { @drop_top(index) }
+}
+
+fn Trail.drop_top(edit self, index: Size) {
   proved require @is_valid() and index < @slots.stacks.size and @slots.stacks[index].size > 0
   claim never panics
   claim @is_valid() and @slots.stacks[index].size == old @slots.stacks[index].size - 1

@@ -90,6 +90,25 @@ fn refill_stack(size: Int, passes: Int) -> Bool {
   store.items(stack) == List.filled_by(size, n => n)
 }
 
+// Each pass takes only two items from the stack, so it mustn't go over the rest.
+fn truncate_tall_stack(size: Int, passes: Int) -> Bool {
+  var store = Store<Int>.new()
+  stack = store.new_stack()
+  for n in 0..size { store.push(stack, n) }
+  for _ in 0..passes {
+    checkpoint = store.checkpoint()
+    store.truncate(stack, size - 2)
+    if store.trail_size() != 2 { return false }
+    store.rollback(checkpoint)
+  }
+
+  checkpoint = store.checkpoint()
+  store.truncate(stack, 0)
+  saves = store.trail_size()
+  store.rollback(checkpoint)
+  saves == size and store.items(stack) == List.filled_by(size, n => n)
+}
+
 // A large value must be copied once at most, though it's changed and moved a million times.
 fn grow_large_value(repeats: Int) -> Bool {
   var store = Store<List<Int>>.new()
@@ -132,5 +151,10 @@ fn main() {
     () => commit_deep_nest(edit store, cells),
   )
   measure("pop, replace and restore an item", 10 * million, () => refill_stack(million, 10))
+  measure(
+    "truncate a tall stack by two items, and roll back",
+    10 * million,
+    () => truncate_tall_stack(million, 10 * million),
+  )
   measure("grow a list in a cell, and one on a stack", million, () => grow_large_value(million))
 }
