@@ -195,8 +195,21 @@ pub fn Store.set(edit self, cell: Cell<T>, take value: T) fails StaleHandle {
 // that a level saves it. If `change` fails, what it has done stays until a rollback.
 pub fn Store.update<T: Owned + Copy, E>(edit self, cell: Cell<T>, change: fn(edit T) fails E)
     fails StaleHandle | E {
+  claim (fails StaleHandle) == not (old self).has_cell(cell)
   claim if not (old self).has_cell(cell) { fails and identical(self, old self) }
   claim @only_cell_changed(old self, cell)
+
+  // `change` runs once, on the cell's value. The cell keeps what it leaves, and the call ends as it
+  // does.
+  claim trail.apply.calls.size == Int((old self).has_cell(cell)) except [change]
+  claim before trail.apply<T>(value) { identical(value, (old self).get(cell)) } except [change]
+  claim every trail.apply<T>(value) returned _ {
+    succeeds and identical(@get(cell), value)
+  } except [change]
+
+  claim every trail.apply<T>(value) failed _ { fails and identical(@get(cell), value) } except [
+    change,
+  ]
 
   if not @has_cell(cell) { fail StaleHandle {} }
   @trail.update_cell(cell.index, change)

@@ -1,6 +1,11 @@
 // Laws about any number of calls. This file is only here for its proofs, and the package's users
 // can't import it.
-import ./backtrack { Cell, Checkpoint, Counter, Stack, Store }
+import ./backtrack { Cell, Checkpoint, Counter, Stack, StaleHandle, Store }
+
+// How a closure ends, once it has made its changes.
+pub type Ending = finish | give_up
+
+pub data GaveUp {}
 
 // Any call that changes a store. Its handle may be good, stale or not made yet.
 pub type Call =
@@ -9,7 +14,7 @@ pub type Call =
   | rollback(Checkpoint)
   | new_cell(Text)
   | set(Cell<Text>, Text)
-  | update(Cell<Text>, Text)
+  | update(Cell<Text>, Text, Ending)
   | new_counter(Int)
   | set_count(Counter, Int)
   | add(Counter, Int)
@@ -63,6 +68,24 @@ pub fn removed_for_good(
   handles
 }
 
+// `update` hands the cell's value to the caller's closure, once, and keeps what that leaves, even
+// if it fails. It has no other way to fail but a stale handle.
+pub fn swap_by_update(edit store: Store<Text>, cell: Cell<Text>, edit spare: Text, ending: Ending) {
+  claim never panics
+  claim if (old store).has_cell(cell) {
+    store.get(cell) == old spare
+      and spare == (old store).get(cell)
+      and if ending == :give_up { fails GaveUp } else { succeeds }
+  } else {
+    fails StaleHandle and spare == old spare
+  }
+
+  store.update(cell, (edit text) => {
+    swap(edit text, edit spare)
+    end(ending)
+  })
+}
+
 // The claims of a generic function are only proved if something calls it.
 pub fn list_items(store: Store<Text>, stack: Stack<Text>) -> List<Text> { store.items(stack) }
 
@@ -83,7 +106,10 @@ fn make(edit store: Store<Text>, call: Call) {
     :rollback(checkpoint) => store.rollback(checkpoint)
     :new_cell(value) => _ = store.new_cell(value)
     :set(cell, value) => store.set(cell, value)
-    :update(cell, suffix) => store.update(cell, (edit text) => text.add(suffix))
+    :update(cell, suffix, ending) => store.update(cell, (edit text) => {
+      text.add(suffix)
+      end(ending)
+    })
     :new_counter(start) => _ = store.new_counter(start)
     :set_count(counter, count) => store.set_count(counter, count)
     :add(counter, amount) => store.add(counter, amount)
@@ -92,4 +118,8 @@ fn make(edit store: Store<Text>, call: Call) {
     :pop(stack) => _ = store.pop(stack)
     :truncate(stack, size) => store.truncate(stack, size)
   }
+}
+
+fn end(ending: Ending) {
+  if ending == :give_up { fail GaveUp {} }
 }

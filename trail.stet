@@ -67,8 +67,11 @@ pub fn Trail.update_cell<T: Owned + Copy, E>(edit self, index: Size, change: fn(
   claim @is_valid()
 
   if @needs_save(@slots.cells[index].saved_at) { @set_cell(index, copy @slots.cells[index].value) }
-  change(edit @slots.cells[index].value)
+  apply(edit @slots.cells[index].value, change)
 }
+
+// A claim can't name a closure's calls, so those of `Store.update` name this function's.
+fn apply<T: Owned, E>(edit value: T, change: fn(edit T) fails E) fails E { change(edit value) }
 
 pub fn Trail.set_counter(edit self, index: Size, value: Int) {
   proved require @is_valid()
