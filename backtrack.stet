@@ -55,6 +55,7 @@ pub type Store<T: Owned> { trail: Trail<T>, next_id: Int }
   claim every pub method except [attempt, checkpoint, commit, rollback] {
     identical(@trail.levels, old @trail.levels)
   }
+  claim every pub method except [attempt, truncate] { @trail_size() <= (old self).trail_size() + 1 }
 
 pub fn Store.new() -> Store<T> {
   claim result.depth() == 0 and result.trail_size() == 0
@@ -74,6 +75,8 @@ pub fn Store.checkpoint(edit self) -> Checkpoint {
   claim every other: Checkpoint {
     other == result or @is_open(other) == (old self).is_open(other)
   }
+
+  claim @trail.saves_nothing(old @trail)
 
   checkpoint = Checkpoint { index: @depth(), id: @new_id() }
   @trail.open_level(checkpoint.id)
@@ -160,6 +163,7 @@ pub fn Store.new_cell(edit self, take value: T) -> Cell<T> {
   claim @has_cell(result) and not (old self).has_cell(result) and identical(@get(result), old value)
   claim every other: Cell<T> { other == result or @same_cell(old self, other) }
   claim @same_counters(old self) and @same_stacks(old self)
+  claim @trail.saves_nothing(old @trail)
 
   cell = Cell<T> { index: @trail.slots.cells.size, id: @new_id() }
   @trail.add_cell(cell.id, value)
@@ -186,6 +190,7 @@ pub fn Store.set(edit self, cell: Cell<T>, take value: T) fails StaleHandle {
   claim if fails { identical(self, old self) }
   claim if succeeds { identical(@get(cell), old value) }
   claim @only_cell_changed(old self, cell)
+  claim if succeeds { @trail.saves_just(old @trail, cell.place()) }
 
   if not @has_cell(cell) { fail StaleHandle {} }
   @trail.set_cell(cell.index, value)
@@ -198,6 +203,7 @@ pub fn Store.update<T: Owned + Copy, E>(edit self, cell: Cell<T>, change: fn(edi
   claim (fails StaleHandle) == not (old self).has_cell(cell)
   claim if not (old self).has_cell(cell) { fails and identical(self, old self) }
   claim @only_cell_changed(old self, cell)
+  claim if (old self).has_cell(cell) { @trail.saves_just(old @trail, cell.place()) }
 
   // `change` runs once, on the cell's value. The cell keeps what it leaves, and the call ends as it
   // does.
@@ -219,6 +225,7 @@ pub fn Store.new_counter(edit self, start: Int = 0) -> Counter {
   claim @has_counter(result) and not (old self).has_counter(result) and @count(result) == start
   claim every other: Counter { other == result or @same_counter(old self, other) }
   claim @same_cells(old self) and @same_stacks(old self)
+  claim @trail.saves_nothing(old @trail)
 
   counter = Counter { index: @trail.slots.counters.size, id: @new_id() }
   @trail.add_counter(counter.id, start)
@@ -244,6 +251,7 @@ pub fn Store.set_count(edit self, counter: Counter, count: Int) fails StaleHandl
   claim if fails { identical(self, old self) }
   claim if succeeds { @count(counter) == count }
   claim @only_counter_changed(old self, counter)
+  claim if succeeds { @trail.saves_just(old @trail, counter.place()) }
 
   if not @has_counter(counter) { fail StaleHandle {} }
   @trail.set_counter(counter.index, count)
@@ -258,6 +266,7 @@ pub fn Store.add(edit self, counter: Counter, amount: Int) fails StaleHandle | O
   claim if fails { identical(self, old self) }
   claim if succeeds { @count(counter) == (old self).count(counter) + amount }
   claim @only_counter_changed(old self, counter)
+  claim if succeeds { @trail.saves_just(old @trail, counter.place()) }
 
   total = @count(counter).checked_add(amount) else fail Overflow {}
   @trail.set_counter(counter.index, total)
@@ -268,6 +277,7 @@ pub fn Store.new_stack(edit self) -> Stack<T> {
   claim @has_stack(result) and not (old self).has_stack(result) and @size(result) == 0
   claim every other: Stack<T> { other == result or @same_stack(old self, other) }
   claim @same_cells(old self) and @same_counters(old self)
+  claim @trail.saves_nothing(old @trail)
 
   stack = Stack<T> { index: @trail.slots.stacks.size, id: @new_id() }
   @trail.add_stack(stack.id)
@@ -335,6 +345,9 @@ pub fn Store.push(edit self, stack: Stack<T>, take item: T) fails StaleHandle {
   }
 
   claim @only_top_changed(old self, stack)
+  claim if succeeds {
+    @trail.saves_just(old @trail, stack.place((old self).size(stack)))
+  }
 
   if not @has_stack(stack) { fail StaleHandle {} }
   @trail.push(stack.index, item)
@@ -351,6 +364,13 @@ pub fn Store.pop<T: Owned + Copy>(edit self, stack: Stack<T>) -> T? fails StaleH
   }
 
   claim @only_top_changed(old self, stack)
+  claim if succeeds {
+    if result is none {
+      identical(self, old self)
+    } else {
+      @trail.saves_just(old @trail, stack.place(@size(stack)))
+    }
+  }
 
   if @size(stack) == 0 { return none }
   @trail.pop(stack.index)
@@ -364,6 +384,7 @@ pub fn Store.truncate(edit self, stack: Stack<T>, size: Size) fails StaleHandle 
   claim if fails { identical(self, old self) }
   claim if succeeds { @size(stack) == min((old self).size(stack), size) }
   claim @only_top_changed(old self, stack)
+  claim if succeeds { @trail.saves_just_removed(old @trail, stack.index) }
 
   if not @has_stack(stack) { fail StaleHandle {} }
   @trail.truncate(stack.index, size)
@@ -371,6 +392,16 @@ pub fn Store.truncate(edit self, stack: Stack<T>, size: Size) fails StaleHandle 
 }
 
 // The claims are written in terms of these definitions, which are never compiled.
+
+// The slot that a handle refers to.
+internal spec fn Cell.place(self) -> Place { :cell(@index) }
+internal spec fn Counter.place(self) -> Place { :counter(@index) }
+internal spec fn Stack.place(self, position: Size) -> Place { :item(@index, position) }
+
+// The checkpoint at this depth, or one inside it, is keeping an old value of this slot.
+internal spec fn Store.has_saved(self, place: Place, depth: Int) -> Bool {
+  @trail.has_saved(place, depth)
+}
 
 // No handle can tell the two stores apart.
 pub spec fn Store.reads_like(self, other: Store<T>) -> Bool {

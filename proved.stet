@@ -68,6 +68,19 @@ pub fn removed_for_good(
   handles
 }
 
+// However often a cell is written, that adds one save at most.
+pub fn rewriting_saves_once(edit store: Store<Text>, cell: Cell<Text>, values: [Text]) {
+  claim store.trail_size() <= (old store).trail_size() + 1
+
+  for value in values {
+    invariant store.depth() == (old store).depth()
+    invariant store.trail_size()
+      <= (old store).trail_size() + Int(store.has_saved(cell.place(), store.depth() - 1))
+
+    store.set(cell, value)
+  }
+}
+
 // `update` hands the cell's value to the caller's closure, once, and keeps what that leaves, even
 // if it fails. It has no other way to fail but a stale handle.
 pub fn swap_by_update(edit store: Store<Text>, cell: Cell<Text>, edit spare: Text, ending: Ending) {

@@ -56,7 +56,7 @@ pub fn Trail.add_stack(edit self, id: Int) {
 
 pub fn Trail.set_cell(edit self, index: Size, take value: T) {
   proved require @is_valid()
-  claim @is_valid()
+  claim @is_valid() and @saves_just(old self, :cell(index))
 
   @write(:cell(index, value))
 }
@@ -64,7 +64,7 @@ pub fn Trail.set_cell(edit self, index: Size, take value: T) {
 pub fn Trail.update_cell<T: Owned + Copy, E>(edit self, index: Size, change: fn(edit T) fails E)
     fails E {
   proved require @is_valid()
-  claim @is_valid()
+  claim @is_valid() and @saves_just(old self, :cell(index))
 
   if @needs_save(@slots.cells[index].saved_at) { @set_cell(index, copy @slots.cells[index].value) }
   apply(edit @slots.cells[index].value, change)
@@ -75,14 +75,14 @@ fn apply<T: Owned, E>(edit value: T, change: fn(edit T) fails E) fails E { chang
 
 pub fn Trail.set_counter(edit self, index: Size, value: Int) {
   proved require @is_valid()
-  claim @is_valid()
+  claim @is_valid() and @saves_just(old self, :counter(index))
 
   @write(:counter(index, value))
 }
 
 pub fn Trail.push(edit self, index: Size, take item: T) {
   proved require @is_valid()
-  claim @is_valid()
+  claim @is_valid() and @saves_just(old self, :item(index, old @slots.stacks[index].size))
 
   edit stack = @slots.stacks[index]
   position = stack.size
@@ -97,6 +97,7 @@ pub fn Trail.truncate(edit self, index: Size, size: Size) {
   claim @is_valid() and @slots.has_ids_of(old @slots) and identical(@levels, old @levels)
   claim @slots.stacks[index].size == min(old @slots.stacks[index].size, size)
   claim @slots.differs_only_from(old @slots, index, @slots.stacks[index].size)
+  claim @saves_just_removed(old self, index)
 
   while @slots.stacks[index].size > size { @drop_top(index) }
 }
@@ -105,13 +106,14 @@ fn Trail.drop_top(edit self, index: Size) {
   proved require @is_valid() and index < @slots.stacks.size and @slots.stacks[index].size > 0
   claim never panics
   claim @is_valid() and @slots.stacks[index].size == old @slots.stacks[index].size - 1
+  claim @saves_just(old self, :item(index, @slots.stacks[index].size))
 
   @write(:item(index, @slots.stacks[index].size - 1, none))
 }
 
 pub fn Trail.pop<T: Owned + Copy>(edit self, index: Size) -> T? {
   proved require @is_valid() and index < @slots.stacks.size and @slots.stacks[index].size > 0
-  claim @is_valid()
+  claim @is_valid() and @saves_just(old self, :item(index, @slots.stacks[index].size))
 
   position = @slots.stacks[index].size - 1
   if not @needs_save(@slots.stacks[index].slots[position].saved_at) {
@@ -129,7 +131,7 @@ inline fn Trail.write(edit self, take content: Content<T>) {
   spec place_written = (old content).place()
 
   proved require @is_sound() and @saves_once()
-  claim @is_sound() and @saves_once()
+  claim @is_sound() and @saves_once() and @saves_just(old self, place_written)
   claim identical(@levels, old @levels) and @slots.has_shape_of(old @slots)
   claim identical(@slots.content(place_written), some(old content))
   claim every other: Place {
@@ -341,6 +343,49 @@ spec fn Trail.is_merging(self, before: Trail<T>) -> Bool {
     and start <= @saves.size <= before.saves.size
     and (every at in 0..start { identical(@saves[at], before.saves[at]) })
     and every at in start..@saves.size { @saves[at].previous < start }
+}
+
+// The level at this depth, or one inside it, has a save of this place.
+pub spec fn Trail.has_saved(self, place: Place, depth: Int) -> Bool {
+  0 <= depth < @levels.size and @slots.last_save(place) >= @levels[depth].start
+}
+
+// The place has been written, so the innermost level has a save of it. That's the only save that's
+// new, and only if the level had none before. With no level open, nothing is saved.
+pub spec fn Trail.saves_just(self, before: Trail<T>, place: Place) -> Bool {
+  innermost = @levels.size - 1
+  is_new = innermost >= 0 and not before.has_saved(place, innermost)
+  @saves.size == before.saves.size + Int(is_new)
+    and (innermost < 0 or @has_saved(place, innermost))
+    and every other: Place {
+      other == place or @slots.last_save(other) == before.slots.last_save(other)
+    }
+}
+
+// A stack has been shortened. The only new saves are of the items that it lost, one each at most.
+pub spec fn Trail.saves_just_removed(self, before: Trail<T>, index: Int) -> Bool {
+  size = @slots.stacks.get(index)?.size else 0
+  size_before = before.slots.stacks.get(index)?.size else 0
+  before.saves.size <= @saves.size <= before.saves.size + size_before - size
+    and every place: Place {
+      (place.is_in_stack(index, size) and not place.is_in_stack(index, size_before))
+        or @slots.last_save(place) == before.slots.last_save(place)
+    }
+}
+
+pub spec fn Trail.saves_nothing(self, before: Trail<T>) -> Bool {
+  @saves.size == before.saves.size
+    and every place: Place { @slots.last_save(place) == before.slots.last_save(place) }
+}
+
+// `has_saved` goes by a slot's own note of where it was saved. That agrees with the trail.
+pub proof fn has_saved_means_on_trail<T: Owned>(trail: Trail<T>, place: Place, depth: Size) {
+  require trail.is_valid() and depth < trail.levels.size
+  claim trail.has_saved(place, depth) == any at in trail.levels[depth].start..trail.saves.size {
+    trail.saves[at].content.place() == place
+  }
+
+  prove trail.leads_to(trail.slots.last_save(place), place)
 }
 
 // No level has two saves of the same slot, so a rollback restores each slot at most once per level.
