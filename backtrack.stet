@@ -76,7 +76,7 @@ pub fn Store.checkpoint(edit self) -> Checkpoint {
     other == result or @is_open(other) == (old self).is_open(other)
   }
 
-  claim @trail.saves_nothing(old @trail)
+  claim @trail.saves_nothing(old @trail) and @trail_size_at(result) == (old self).trail_size()
 
   checkpoint = Checkpoint { index: @depth(), id: @new_id() }
   @trail.open_level(checkpoint.id)
@@ -94,6 +94,9 @@ pub fn Store.rollback(edit self, checkpoint: Checkpoint) fails ClosedCheckpoint 
     if (old self).remembers(checkpoint, then) { @reads_like(then) }
   }
 
+  claim if succeeds { @trail_size() == (old self).trail_size_at(checkpoint) }
+  claim @trail.gains_no_saves(old @trail)
+
   if not @is_open(checkpoint) { fail ClosedCheckpoint {} }
   while @depth() > checkpoint.index {
     invariant checkpoint.index <= @depth() <= (old self).depth()
@@ -101,6 +104,8 @@ pub fn Store.rollback(edit self, checkpoint: Checkpoint) fails ClosedCheckpoint 
     invariant @depth() == (old self).depth()
       or @trail.slots.equals((old @trail.levels)[@depth()].snapshot)
     invariant @trail.is_valid() and (old @trail.slots).extends(@trail.slots)
+    invariant @trail_size() == (old @trail).level_start(@depth())
+      and @trail.gains_no_saves(old @trail)
 
     @trail.undo_level()
   }
@@ -120,13 +125,14 @@ pub fn Store.commit(edit self, checkpoint: Checkpoint) fails ClosedCheckpoint {
   claim fails == not (old self).is_open(checkpoint)
   claim if fails { identical(self, old self) } else { @closed_from(old self, checkpoint) }
   claim @reads_like(old self) and @trail_size() <= (old self).trail_size()
+  claim @trail.gains_no_saves(old @trail)
 
   if not @is_open(checkpoint) { fail ClosedCheckpoint {} }
   while @depth() > checkpoint.index {
     invariant checkpoint.index <= @depth() <= (old self).depth()
     invariant identical(@trail.levels, (old @trail.levels)[..@depth()])
     invariant @trail.is_valid() and @trail.slots.equals(old @trail.slots)
-    invariant @trail_size() <= (old self).trail_size()
+    invariant @trail_size() <= (old self).trail_size() and @trail.gains_no_saves(old @trail)
 
     @trail.merge_level()
   }
@@ -396,11 +402,21 @@ pub fn Store.truncate(edit self, stack: Stack<T>, size: Size) fails StaleHandle 
 // The slot that a handle refers to.
 internal spec fn Cell.place(self) -> Place { :cell(@index) }
 internal spec fn Counter.place(self) -> Place { :counter(@index) }
+internal spec fn Stack.owns(self, place: Place) -> Bool { place.is_in_stack(@index, 0) }
 internal spec fn Stack.place(self, position: Size) -> Place { :item(@index, position) }
 
 // The checkpoint at this depth, or one inside it, is keeping an old value of this slot.
 internal spec fn Store.has_saved(self, place: Place, depth: Int) -> Bool {
   @trail.has_saved(place, depth)
+}
+
+internal spec fn Store.gains_no_save(self, before: Store<T>, place: Place) -> Bool {
+  @trail.gains_no_save(before.trail, place)
+}
+
+// How many saves there were when this open checkpoint was set.
+internal spec fn Store.trail_size_at(self, checkpoint: Checkpoint) -> Int {
+  @trail.level_start(checkpoint.index)
 }
 
 // No handle can tell the two stores apart.

@@ -1,6 +1,7 @@
 // Laws about any number of calls. This file is only here for its proofs, and the package's users
 // can't import it.
 import ./backtrack { Cell, Checkpoint, Counter, Stack, StaleHandle, Store }
+import ./slots { Place }
 
 // How a closure ends, once it has made its changes.
 pub type Ending = finish | give_up
@@ -28,14 +29,19 @@ pub type Call =
 // succeeds unless the calls closed the checkpoint.
 pub fn rollback_matches_a_copy(edit store: Store<Text>, calls: [Call]) {
   claim if succeeds {
-    store.reads_like(old store) and store.depth() == (old store).depth()
+    store.reads_like(old store)
+      and store.depth() == (old store).depth()
+      and store.trail_size() == (old store).trail_size()
   }
 
   checkpoint = store.checkpoint()
   spec opened = store
   for call in calls {
     invariant store.revives_nothing(opened)
-    invariant if store.is_open(checkpoint) { store.remembers(checkpoint, old store) }
+    invariant if store.is_open(checkpoint) {
+      store.remembers(checkpoint, old store)
+        and store.trail_size_at(checkpoint) == (old store).trail_size()
+    }
 
     make(edit store, call) catch _ {}
   }
@@ -66,6 +72,17 @@ pub fn removed_for_good(
   store.rollback(checkpoint)
   make_all(edit store, calls)
   handles
+}
+
+// A checkpoint keeps no old value of anything that the calls since then didn't write to, whatever
+// they've committed or rolled back.
+pub fn saves_only_what_is_written(edit store: Store<Text>, calls: [Call]) {
+  claim every place: Place {
+    if store.has_saved(place, (old store).depth()) { calls.any(call => call.writes(place)) }
+  }
+
+  _ = store.checkpoint()
+  make_all(edit store, calls)
 }
 
 // However often a cell is written, that adds one save at most.
@@ -104,6 +121,9 @@ pub fn list_items(store: Store<Text>, stack: Stack<Text>) -> List<Text> { store.
 
 fn make_all(edit store: Store<Text>, calls: [Call]) {
   claim store.revives_nothing(old store)
+  claim every place: Place {
+    calls.any(call => call.writes(place)) or store.gains_no_save(old store, place)
+  }
 
   for call in calls {
     make(edit store, call) catch _ {}
@@ -112,6 +132,7 @@ fn make_all(edit store: Store<Text>, calls: [Call]) {
 
 fn make(edit store: Store<Text>, call: Call) {
   claim store.revives_nothing(old store) and store.keeps_snapshots(old store)
+  claim every place: Place { call.writes(place) or store.gains_no_save(old store, place) }
 
   match call {
     :checkpoint => _ = store.checkpoint()
@@ -135,4 +156,14 @@ fn make(edit store: Store<Text>, call: Call) {
 
 fn end(ending: Ending) {
   if ending == :give_up { fail GaveUp {} }
+}
+
+// Whether the call is a write to the cell, counter or stack that this slot belongs to.
+spec fn Call.writes(self, place: Place) -> Bool {
+  match self {
+    :set(cell, _) | :update(cell, _, _) => place == cell.place()
+    :set_count(counter, _) | :add(counter, _) => place == counter.place()
+    :push(stack, _) | :pop(stack) | :truncate(stack, _) => stack.owns(place)
+    :checkpoint | :commit(_) | :rollback(_) | :new_cell(_) | :new_counter(_) | :new_stack => false
+  }
 }

@@ -172,6 +172,7 @@ pub fn Trail.undo_level(edit self) {
   claim @is_valid()
   claim identical(@levels, (old @levels)[..old @levels.size - 1])
   claim @slots.equals((old @levels)[old @levels.size - 1].snapshot)
+  claim @saves.size == (old @levels)[old @levels.size - 1].start and @gains_no_saves(old self)
 
   level = @levels.last() else panic("the store checks that a level is open")
   while @saves.size > level.start {
@@ -204,7 +205,7 @@ pub fn Trail.merge_level(edit self) {
   proved require @is_valid()
   claim @is_valid()
   claim identical(@levels, (old @levels)[..old @levels.size - 1])
-  claim @slots.equals(old @slots) and @saves.size <= old @saves.size
+  claim @slots.equals(old @slots) and @saves.size <= old @saves.size and @gains_no_saves(old self)
 
   inner = @levels.pop() else panic("the store checks that a level is open")
   outer = @levels.last() else {
@@ -328,7 +329,7 @@ spec fn Trail.saves_once(self) -> Bool {
 }
 
 // Where a level starts, or for one past the innermost, where the trail ends.
-spec fn Trail.level_start(self, depth: Int) -> Int {
+pub spec fn Trail.level_start(self, depth: Int) -> Int {
   if 0 <= depth < @levels.size { @levels[depth].start } else { @saves.size }
 }
 
@@ -342,7 +343,10 @@ spec fn Trail.is_merging(self, before: Trail<T>) -> Bool {
     and @slots.has_shape_of(before.slots)
     and start <= @saves.size <= before.saves.size
     and (every at in 0..start { identical(@saves[at], before.saves[at]) })
-    and every at in start..@saves.size { @saves[at].previous < start }
+    and (every at in start..@saves.size { @saves[at].previous < start })
+    and every at in start..@saves.size {
+      before.slots.last_save(@saves[at].content.place()) >= start
+    }
 }
 
 // The level at this depth, or one inside it, has a save of this place.
@@ -376,6 +380,17 @@ pub spec fn Trail.saves_just_removed(self, before: Trail<T>, index: Int) -> Bool
 pub spec fn Trail.saves_nothing(self, before: Trail<T>) -> Bool {
   @saves.size == before.saves.size
     and every place: Place { @slots.last_save(place) == before.slots.last_save(place) }
+}
+
+// Each level that has a save of this place, itself or in a level inside it, had one before.
+pub spec fn Trail.gains_no_save(self, before: Trail<T>, place: Place) -> Bool {
+  every depth in 0..@levels.size {
+    if @has_saved(place, depth) { before.has_saved(place, depth) }
+  }
+}
+
+pub spec fn Trail.gains_no_saves(self, before: Trail<T>) -> Bool {
+  every place: Place { @gains_no_save(before, place) }
 }
 
 // `has_saved` goes by a slot's own note of where it was saved. That agrees with the trail.
