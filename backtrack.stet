@@ -145,14 +145,50 @@ pub fn Store.commit(edit self, checkpoint: Checkpoint) fails ClosedCheckpoint {
 // the action closes an outer checkpoint, and so closes this one too.
 pub fn Store.attempt<T: Owned, R: Owned, E>(edit self, action: fn(edit Store<T>) -> R fails E) -> R
     fails ClosedCheckpoint | E {
+  spec own = (old self).next_checkpoint()
+
+  // `action` runs once, on the store as it was. Below, `trial` is the store that it leaves.
+  claim run.calls.size == 1 except [action]
+  claim before run<T>(start) {
+    start.reads_like(old self) and start.remembers(own, old self)
+  } except [action]
+
+  claim every run<T, R>(trial) returned answer {
+    if trial.is_open(own) {
+      succeeds and identical(result, answer) and @reads_like(trial) and @closed_from(trial, own)
+    } else {
+      fails ClosedCheckpoint and identical(self, trial)
+    }
+  } except [action]
+
+  claim every run<T>(trial) failed _ {
+    if trial.is_open(own) {
+      fails and not fails ClosedCheckpoint and @closed_from(trial, own)
+    } else {
+      fails ClosedCheckpoint and identical(self, trial)
+    }
+  } except [action]
+
+  // A failed attempt leaves the store as it was, unless the action closed the attempt's checkpoint
+  // or put an unrelated store in this one's place.
+  claim every run<T>(trial) failed _ {
+    if trial.remembers(own, old self) { @reads_like(old self) }
+  } except [action]
+
   checkpoint = @checkpoint()
-  answer = action(edit self) catch failure {
+  answer = run(edit self, action) catch failure {
     @rollback(checkpoint)
     fail failure
   }
 
   @commit(checkpoint)
   answer
+}
+
+// A claim can't name a closure's calls, so those of `attempt` name this function's.
+fn run<T: Owned, R: Owned, E>(edit store: Store<T>, action: fn(edit Store<T>) -> R fails E) -> R
+    fails E {
+  action(edit store)
 }
 
 pub fn Store.is_open(self, checkpoint: Checkpoint) -> Bool {
@@ -417,6 +453,11 @@ internal spec fn Store.gains_no_save(self, before: Store<T>, place: Place) -> Bo
 // How many saves there were when this open checkpoint was set.
 internal spec fn Store.trail_size_at(self, checkpoint: Checkpoint) -> Int {
   @trail.level_start(checkpoint.index)
+}
+
+// The checkpoint that the store will give out if it's asked for one now.
+internal spec fn Store.next_checkpoint(self) -> Checkpoint {
+  Checkpoint { index: @depth(), id: @next_id }
 }
 
 // No handle can tell the two stores apart.
