@@ -48,10 +48,12 @@ Overflow is Shown {
 // variant.
 pub type Store<T: Owned> { trail: Trail<T>, next_id: Int }
   claim @trail.is_valid() and @has_only_given_ids()
-  // `attempt` is left out since its action could do anything, even replace the store.
+  // `attempt` is left out since its action could do anything, even replace the store. proved.stet
+  // covers the actions that only make the store's calls.
   claim every pub method except [attempt] {
     @keeps_snapshots(old self) and @revives_nothing(old self)
   }
+  claim every pub method except [attempt] { @follows(old self) }
   claim every pub method except [attempt, checkpoint, commit, rollback] {
     identical(@trail.levels, old @trail.levels)
   }
@@ -460,6 +462,9 @@ internal spec fn Store.next_checkpoint(self) -> Checkpoint {
   Checkpoint { index: @depth(), id: @next_id }
 }
 
+// Closing this checkpoint would close the other too, if both are open.
+internal spec fn Checkpoint.encloses(self, other: Checkpoint) -> Bool { @index <= other.index }
+
 // No handle can tell the two stores apart.
 pub spec fn Store.reads_like(self, other: Store<T>) -> Bool {
   @same_cells(other) and @same_counters(other) and @same_stacks(other)
@@ -474,6 +479,18 @@ pub spec fn Store.remembers(self, checkpoint: Checkpoint, then: Store<T>) -> Boo
 pub spec fn Store.keeps_snapshots(self, before: Store<T>) -> Bool {
   every depth in 0..min(@depth(), before.depth()) {
     identical(@trail.levels[depth], before.trail.levels[depth])
+  }
+}
+
+// This store can have come from `before` by any number of calls. A checkpoint that was open then
+// and still is stands for the same contents, and so do all those around it.
+pub spec fn Store.follows(self, before: Store<T>) -> Bool {
+  @revives_nothing(before) and every depth, level in @trail.levels {
+    if before.has_given(level.id) {
+      depth < before.depth() and every outer in 0..depth + 1 {
+        identical(@trail.levels[outer], before.trail.levels[outer])
+      }
+    }
   }
 }
 

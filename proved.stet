@@ -1,6 +1,6 @@
 // Laws about any number of calls. This file is only here for its proofs, and the package's users
 // can't import it.
-import ./backtrack { Cell, Checkpoint, Counter, Stack, StaleHandle, Store }
+import ./backtrack { Cell, Checkpoint, ClosedCheckpoint, Counter, Stack, StaleHandle, Store }
 import ./slots { Place }
 
 // How a closure ends, once it has made its changes.
@@ -13,6 +13,7 @@ pub type Call =
   | checkpoint
   | commit(Checkpoint)
   | rollback(Checkpoint)
+  | attempt(List<Call>, Ending)
   | new_cell(Text)
   | set(Cell<Text>, Text)
   | update(Cell<Text>, Text, Ending)
@@ -24,8 +25,8 @@ pub type Call =
   | pop(Stack<Text>)
   | truncate(Stack<Text>, Size)
 
-// Whatever happens after a checkpoint, including inner commits, rolling back to it gives a store
-// that reads just like a copy made at the time. Rollback's own claim says that it
+// Whatever happens after a checkpoint, including inner commits and attempts, rolling back to it
+// gives a store that reads just like a copy made at the time. Rollback's own claim says that it
 // succeeds unless the calls closed the checkpoint.
 pub fn rollback_matches_a_copy(edit store: Store<Text>, calls: [Call]) {
   claim if succeeds {
@@ -35,18 +36,27 @@ pub fn rollback_matches_a_copy(edit store: Store<Text>, calls: [Call]) {
   }
 
   checkpoint = store.checkpoint()
-  spec opened = store
-  for call in calls {
-    invariant store.revives_nothing(opened)
-    invariant if store.is_open(checkpoint) {
-      store.remembers(checkpoint, old store)
-        and store.trail_size_at(checkpoint) == (old store).trail_size()
-    }
+  make_all(edit store, calls)
+  store.rollback(checkpoint)
+}
 
-    make(edit store, call) catch _ {}
+// An attempt that gives up leaves the store as it was, whatever calls its action made.
+pub fn failed_attempt_changes_nothing(edit store: Store<Text>, calls: [Call], ending: Ending) {
+  claim if fails GaveUp(_) {
+    store.reads_like(old store)
+      and store.trail_size() == (old store).trail_size()
+      and every checkpoint: Checkpoint {
+        store.is_open(checkpoint) == (old store).is_open(checkpoint)
+      }
   }
 
-  store.rollback(checkpoint)
+  // It ends as its action does, unless that closes a checkpoint that it didn't open.
+  claim if not calls.any(call => call.closes((old store).next_checkpoint())) {
+    store.depth() == (old store).depth()
+      and if ending == :give_up { fails GaveUp } else { succeeds }
+  }
+
+  attempt_all(edit store, calls, ending)
 }
 
 // Once a checkpoint is closed, nothing opens it again.
@@ -119,10 +129,21 @@ pub fn swap_by_update(edit store: Store<Text>, cell: Cell<Text>, edit spare: Tex
 // The claims of a generic function are only proved if something calls it.
 pub fn list_items(store: Store<Text>, stack: Stack<Text>) -> List<Text> { store.items(stack) }
 
+inline fn attempt_all(edit store: Store<Text>, calls: [Call], ending: Ending) {
+  store.attempt((edit trial) => {
+    make_all(edit trial, calls)
+    end(ending)
+  })
+}
+
 fn make_all(edit store: Store<Text>, calls: [Call]) {
-  claim store.revives_nothing(old store)
+  claim store.follows(old store)
   claim every place: Place {
     calls.any(call => call.writes(place)) or store.gains_no_save(old store, place)
+  }
+
+  claim every open: Checkpoint {
+    if (old store).is_open(open) { store.is_open(open) or calls.any(call => call.closes(open)) }
   }
 
   for call in calls {
@@ -131,13 +152,17 @@ fn make_all(edit store: Store<Text>, calls: [Call]) {
 }
 
 fn make(edit store: Store<Text>, call: Call) {
-  claim store.revives_nothing(old store) and store.keeps_snapshots(old store)
+  claim store.follows(old store)
   claim every place: Place { call.writes(place) or store.gains_no_save(old store, place) }
+  claim every open: Checkpoint {
+    if (old store).is_open(open) { store.is_open(open) or call.closes(open) }
+  }
 
   match call {
     :checkpoint => _ = store.checkpoint()
     :commit(checkpoint) => store.commit(checkpoint)
     :rollback(checkpoint) => store.rollback(checkpoint)
+    :attempt(calls, ending) => attempt_all(edit store, calls, ending)
     :new_cell(value) => _ = store.new_cell(value)
     :set(cell, value) => store.set(cell, value)
     :update(cell, suffix, ending) => store.update(cell, (edit text) => {
@@ -164,6 +189,16 @@ spec fn Call.writes(self, place: Place) -> Bool {
     :set(cell, _) | :update(cell, _, _) => place == cell.place()
     :set_count(counter, _) | :add(counter, _) => place == counter.place()
     :push(stack, _) | :pop(stack) | :truncate(stack, _) => stack.owns(place)
+    :attempt(calls, _) => calls.any(call => call.writes(place))
     :checkpoint | :commit(_) | :rollback(_) | :new_cell(_) | :new_counter(_) | :new_stack => false
+  }
+}
+
+// Whether the call commits or rolls back at this checkpoint's level, or outside it.
+spec fn Call.closes(self, open: Checkpoint) -> Bool {
+  match self {
+    :commit(checkpoint) | :rollback(checkpoint) => checkpoint.encloses(open)
+    :attempt(calls, _) => calls.any(call => call.closes(open))
+    else => false
   }
 }
