@@ -457,13 +457,15 @@ internal spec fn Store.trail_size_at(self, checkpoint: Checkpoint) -> Int {
   @trail.level_start(checkpoint.index)
 }
 
+internal spec fn Store.level_size(self, depth: Int) -> Int { @trail.level_size(depth) }
+
 // The checkpoint that the store will give out if it's asked for one now.
 internal spec fn Store.next_checkpoint(self) -> Checkpoint {
   Checkpoint { index: @depth(), id: @next_id }
 }
 
-// Closing this checkpoint would close the other too, if both are open.
-internal spec fn Checkpoint.encloses(self, other: Checkpoint) -> Bool { @index <= other.index }
+// How many checkpoints were open around this one when it was set.
+internal spec fn Checkpoint.level(self) -> Int { @index }
 
 // No handle can tell the two stores apart.
 pub spec fn Store.reads_like(self, other: Store<T>) -> Bool {

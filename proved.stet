@@ -1,5 +1,6 @@
 // Laws about any number of calls. This file is only here for its proofs, and the package's users
 // can't import it.
+import cost
 import ./backtrack { Cell, Checkpoint, ClosedCheckpoint, Counter, Stack, StaleHandle, Store }
 import ./slots { Place }
 
@@ -108,6 +109,47 @@ pub fn rewriting_saves_once(edit store: Store<Text>, cell: Cell<Text>, values: [
   }
 }
 
+// The next laws count steps, which are roughly passes of a loop. They're about a store of Int, so
+// that copying a value adds none.
+
+// A rollback takes a step for each save and each level that it removes, however large the store is.
+pub fn rollback_costs_what_changed(edit store: Store<Int>, checkpoint: Checkpoint) {
+  claim cost.steps()
+    <= ((old store).trail_size() - store.trail_size()) + ((old store).depth() - store.depth())
+
+  store.rollback(checkpoint)
+}
+
+// Committing one level into another goes over the smaller of the two.
+pub fn commit_costs_the_smaller_level(edit store: Store<Int>, checkpoint: Checkpoint) {
+  spec level = checkpoint.level()
+
+  claim if level > 0 and level == (old store).depth() - 1 {
+    cost.steps() <= min((old store).level_size(level - 1), (old store).level_size(level)) + 1
+  }
+
+  store.commit(checkpoint)
+}
+
+// Setting a checkpoint, or making, reading or writing one slot, takes no steps at all.
+pub fn other_calls_cost_nothing(
+  edit store: Store<Int>,
+  cell: Cell<Int>,
+  counter: Counter,
+  stack: Stack<Int>,
+) {
+  claim cost.steps() <= 0
+
+  _ = (store.checkpoint(), store.new_cell(0), store.new_counter(), store.new_stack())
+  store.set(cell, store.get(cell))
+  store.update(cell, (edit value) => { value = 0 })
+  store.set_count(counter, store.count(counter))
+  store.add(counter, 1)
+  store.push(stack, store.size(stack))
+  _ = (store.top(stack), store.item(stack, 0))
+  _ = store.pop(stack)
+}
+
 // `update` hands the cell's value to the caller's closure, once, and keeps what that leaves, even
 // if it fails. It has no other way to fail but a stale handle.
 pub fn swap_by_update(edit store: Store<Text>, cell: Cell<Text>, edit spare: Text, ending: Ending) {
@@ -197,7 +239,7 @@ spec fn Call.writes(self, place: Place) -> Bool {
 // Whether the call commits or rolls back at this checkpoint's level, or outside it.
 spec fn Call.closes(self, open: Checkpoint) -> Bool {
   match self {
-    :commit(checkpoint) | :rollback(checkpoint) => checkpoint.encloses(open)
+    :commit(checkpoint) | :rollback(checkpoint) => checkpoint.level() <= open.level()
     :attempt(calls, _) => calls.any(call => call.closes(open))
     else => false
   }
