@@ -323,3 +323,29 @@ test "an attempt says so if its action put back a copy from before it" {
 
   expect store.get(cell) == 1 and store.depth() == 0
 }
+
+// This only compiles if none of these calls copies a value.
+unique type Ticket { seat: Int }
+
+test "values that can't be copied are moved to the trail, and back" {
+  var store = Store<Ticket>.new()
+  cell = store.new_cell(Ticket { seat: 1 })
+  stack = store.new_stack()
+  store.push(stack, Ticket { seat: 2 })
+  outer = store.checkpoint()
+  store.attempt((edit trial) => {
+    trial.set(cell, Ticket { seat: 3 })
+    trial.truncate(stack, 0)
+    trial.push(stack, Ticket { seat: 4 })
+  })
+
+  expect store.get(cell).seat == 3 and store.top(stack)?.seat == 4
+  store.rollback(outer)
+  expect store.get(cell).seat == 1 and store.top(stack)?.seat == 2
+}
+
+test "each failure says what went wrong" {
+  expect "{StaleHandle {}}" == "the handle refers to something that a rollback removed"
+  expect "{ClosedCheckpoint {}}" == "the checkpoint is already closed"
+  expect "{Overflow {}}" == "the counter would overflow"
+}

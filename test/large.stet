@@ -6,6 +6,7 @@ import backtrack { Cell, Checkpoint, Store }
 const million = 1_000_000
 
 data WrongAnswer { work: Text }
+data DeadEnd {}
 
 // Runs some work that says whether its answer was right.
 fn measure<E>(name: Str, repeats: Int, work: fn() -> Bool fails E) {
@@ -57,6 +58,27 @@ fn commit_small_changes(edit store: Store<Int>, cells: [Cell<Int>], passes: Int)
   saves = store.trail_size()
   store.rollback(outer)
   saves == cells.size and holds_positions(store, cells)
+}
+
+// The attempts on every second cell fail.
+fn attempt_small_changes(edit store: Store<Int>, cells: [Cell<Int>], passes: Int) -> Bool {
+  outer = store.checkpoint()
+  for _ in 0..passes {
+    for n, cell in cells {
+      store.attempt((edit trial) => {
+        trial.update(cell, (edit value) => { value += 1 })
+        if n % 2 == 1 { fail DeadEnd {} }
+      }) catch DeadEnd(_) {}
+    }
+  }
+
+  for n, cell in cells {
+    if store.get(cell) != if n % 2 == 1 { n } else { n + passes } { return false }
+  }
+
+  saves = store.trail_size()
+  store.rollback(outer)
+  saves == cells.size.ceil_div(2) and holds_positions(store, cells)
 }
 
 // Each level writes a cell of its own and one that they all write. They're committed from the
@@ -144,6 +166,11 @@ fn main() {
     "checkpoint, write and commit",
     10 * million,
     () => commit_small_changes(edit store, cells, 10),
+  )
+  measure(
+    "attempt an update, which fails half the time",
+    10 * million,
+    () => attempt_small_changes(edit store, cells, 10),
   )
   measure(
     "one level of a nest that's a million deep",
