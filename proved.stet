@@ -168,6 +168,25 @@ pub fn swap_by_update(edit store: Store<Text>, cell: Cell<Text>, edit spare: Tex
   })
 }
 
+// `attempt` really runs the caller's action, once, and keeps its write only if it finishes.
+pub fn swap_by_attempt(
+  edit store: Store<Text>,
+  cell: Cell<Text>,
+  edit spare: Text,
+  ending: Ending,
+) {
+  claim if (old store).has_cell(cell) {
+    spare == (old store).get(cell)
+      and if ending == :give_up {
+        fails GaveUp and store.get(cell) == (old store).get(cell)
+      } else {
+        succeeds and store.get(cell) == old spare
+      }
+  }
+
+  store.attempt((edit trial) => swap_by_update(edit trial, cell, edit spare, ending))
+}
+
 // The claims of a generic function are only proved if something calls it.
 pub fn list_items(store: Store<Text>, stack: Stack<Text>) -> List<Text> { store.items(stack) }
 
