@@ -100,13 +100,7 @@ pub fn saves_only_what_is_written(edit store: Store<Text>, calls: [Call]) {
 pub fn rewriting_saves_once(edit store: Store<Text>, cell: Cell<Text>, values: [Text]) {
   claim store.trail_size() <= (old store).trail_size() + 1
 
-  for value in values {
-    invariant store.depth() == (old store).depth()
-    invariant store.trail_size()
-      <= (old store).trail_size() + Int(store.has_saved(cell.place(), store.depth() - 1))
-
-    store.set(cell, value)
-  }
+  for value in values { store.set(cell, value) }
 }
 
 // The next laws count steps, which are roughly passes of a loop. They're about a store of Int, so

@@ -409,8 +409,6 @@ pub proof fn has_saved_means_on_trail<T: Owned>(trail: Trail<T>, place: Place, d
   claim trail.has_saved(place, depth) == any at in trail.levels[depth].start..trail.saves.size {
     trail.saves[at].content.place() == place
   }
-
-  prove trail.leads_to(trail.slots.last_save(place), place)
 }
 
 // No level has two saves of the same slot, so a rollback restores each slot at most once per level.
