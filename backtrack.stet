@@ -257,9 +257,9 @@ pub fn Store.update<T: Owned + Copy, E>(edit self, cell: Cell<T>, change: fn(edi
     succeeds and identical(@get(cell), value)
   } except [change]
 
-  claim every trail.apply<T>(value) failed _ { fails and identical(@get(cell), value) } except [
-    change,
-  ]
+  claim every trail.apply<T>(value) failed _ {
+    fails and identical(@get(cell), value)  // What it did before it failed stays.
+  } except [change]
 
   if not @has_cell(cell) { fail StaleHandle {} }
   @trail.update_cell(cell.index, change)

@@ -1,7 +1,7 @@
 // Laws about any number of calls. This file is only here for its proofs, and the package's users
 // can't import it.
 import cost
-import ./backtrack { Cell, Checkpoint, ClosedCheckpoint, Counter, Stack, StaleHandle, Store }
+import ./backtrack { Cell, Checkpoint, Counter, Stack, StaleHandle, Store }
 import ./slots { Place }
 
 // How a closure ends, once it has made its changes.
@@ -125,23 +125,30 @@ pub fn commit_costs_the_smaller_level(edit store: Store<Int>, checkpoint: Checkp
   store.commit(checkpoint)
 }
 
-// Setting a checkpoint, or making, reading or writing one slot, takes no steps at all.
+// Setting a checkpoint, or making, reading or writing one slot, takes no steps at all. Just one
+// write is chosen, since a second would always find its slot already saved.
 pub fn other_calls_cost_nothing(
   edit store: Store<Int>,
   cell: Cell<Int>,
   counter: Counter,
   stack: Stack<Int>,
+  choice: Int,
+  n: Int,
 ) {
   claim cost.steps() <= 0
 
-  _ = (store.checkpoint(), store.new_cell(0), store.new_counter(), store.new_stack())
-  store.set(cell, store.get(cell))
-  store.update(cell, (edit value) => { value = 0 })
-  store.set_count(counter, store.count(counter))
-  store.add(counter, 1)
-  store.push(stack, store.size(stack))
-  _ = (store.top(stack), store.item(stack, 0))
-  _ = store.pop(stack)
+  match choice {
+    0 => _ = store.checkpoint()
+    1 => _ = (store.new_cell(n), store.new_counter(n), store.new_stack())
+    2 => _ = (store.get(cell), store.count(counter))
+    3 => _ = (store.size(stack), store.top(stack), store.item(stack, n))
+    4 => store.set(cell, n)
+    5 => store.update(cell, (edit value) => { value = n })
+    6 => store.set_count(counter, n)
+    7 => store.add(counter, n)
+    8 => store.push(stack, n)
+    else => _ = store.pop(stack)
+  }
 }
 
 // `update` hands the cell's value to the caller's closure, once, and keeps what that leaves, even
