@@ -48,20 +48,44 @@ A `Store<T>` keeps a T in each cell and stack item, and an Int in each counter. 
 - **Handles and checkpoints are small values that you can copy and store.** They belong to the store that made them, and to copies of it that are made afterward. Another store, even an earlier copy, can't always tell them from its own, so don't mix them.
 
 ## Cost
-Each cell, counter and stack position is saved at most once per level, even after inner levels are committed into it. A rollback takes one step for each save and each thing that it removes. A commit goes over the smaller of the two levels that it joins, or over all the saves if it closes the outermost. `items` and `truncate` take a step for each item, and the other calls take constant time (amortized).
+Each cell, counter and stack position is saved at most once per level, even after inner levels are committed into it. A rollback takes one step for each save, each level and each thing that it removes. A commit goes over the smaller of the two levels that it joins, or over all the saves if it closes the outermost. `items` and `truncate` take a step for each item, and the other calls take constant time (amortized).
 
 An old value is moved to the trail, not copied. Only `update` and `pop` may copy one, once per level, when a checkpoint still needs it. A stack keeps room for the most items that it has ever had.
 
 With a million Int cells, test/large.stet measured about 2 ns to write a cell that's already saved, 10 ns to checkpoint, write and roll back, and 16 ns to checkpoint, write and commit.
 
 ## What's proved
-The proofs are checked here for a store of Text, and cover runs of any calls but `attempt`. A program that uses the package proves the trail's own rules again for its T, which takes some seconds.
-- After any run of calls, including inner commits, rolling back to a checkpoint that's still open gives a store that reads exactly as it did at the checkpoint (proved.stet).
+The proofs are checked here for a store of Text, and those about steps for a store of Int. A program that uses the package proves the trail's own rules again for its T, which takes some seconds. A *run* is any list of calls on one store, including attempts, nested to any depth, whose actions are runs too. The laws about runs are in proved.stet.
+
+**Checkpoints and handles**
+- After any run, rolling back to a checkpoint that's still open gives a store that reads exactly as it did at the checkpoint.
 - Setting or committing a checkpoint changes no value.
 - A commit or a rollback is refused exactly when the checkpoint isn't open, and then changes nothing. Otherwise it closes that checkpoint and the inner ones, and no others. A closed checkpoint never opens again.
 - A handle that a rollback removed stays stale. A call is refused if its handle is stale, and then changes nothing.
-- A cell or a counter reads back what was set, and a stack pushes, pops and truncates as a list does. No write changes anything else.
-- No level holds two saves of the same cell, counter or stack position.
-- Commits, rollbacks, and the calls that take a handle never panic, apart from `update`, for which that isn't claimed.
 
-These are only tested: `attempt`, the value that `update` leaves in its cell, that the trail holds nothing but what was written, and the running times. tests/model.tests compares the store with one that's copied at each checkpoint, and test/large.stet runs it with a million cells, items and levels.
+**Reads and writes**
+- A cell or a counter reads back what was set, and a stack pushes, pops and truncates as a list does. No write changes anything else.
+- `update` runs its closure once, on the cell's value, and the cell keeps what the closure leaves, even if that fails. It fails only for a stale handle, or because its closure did.
+- Commits, rollbacks, and the calls that take a handle never panic. For `update`, that's proved with one closure, and yours may panic.
+
+**Attempts**
+- `attempt` runs its action once. If the action returns, `attempt` returns its answer and keeps its changes.
+- If the action is a run and then fails, the store is as it was: its values, its handles, its open checkpoints and the size of its trail.
+- The exception to both is an action that closes the attempt's own checkpoint, by closing an outer one. Exactly then, `attempt` fails with a `ClosedCheckpoint` of its own, and leaves the store as the action did.
+
+**What's saved, and what it costs**
+- A write saves only the cell, counter or stack position that it writes, and only if a checkpoint is open and the innermost level hasn't saved that yet. So it adds one save at most, and `truncate` at most one for each item that it removes. No other call adds any, apart from the writes inside an attempt.
+- No level holds two saves of the same cell, counter or stack position. After any run, a checkpoint holds no save of a cell, counter or stack that wasn't written since it was set.
+- A rollback takes the trail back to its size at the checkpoint, in at most one step for each save and each level that it removes.
+- Committing the innermost level into the one around it takes at most one step for each save in the smaller of the two, and one more.
+- Setting a checkpoint, and making, reading or writing one cell, counter or item, takes no steps.
+
+A *step* is roughly one pass of a loop, as Stet's prover counts them. The count isn't a limit on time, and leaves out such work as growing a list.
+
+**Where the proofs stop.** The laws about runs don't cover a handle or a checkpoint that's taken to another store, or an action that replaces its store with another. `checkpoint`, `attempt` and the `new_` calls aren't proved never to panic.
+
+**Only tested**
+- That handles and checkpoints work in a copy of their store, and that the copy and its original then leave each other alone.
+- That values are moved and not copied, and the running times. The steps of `items`, `truncate` and other commits aren't proved.
+
+tests/model.tests compares the store with one that's copied at each checkpoint, over generated runs with nested attempts and copied stores, and checks the trail's exact size after each call. test/large.stet runs the store with a million cells, items and levels.
