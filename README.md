@@ -82,7 +82,7 @@ The proofs are checked here for a store of Text, and those about steps for a sto
 
 A *step* is roughly one pass of a loop, as Stet's prover counts them. The count isn't a limit on time, and leaves out such work as growing a list.
 
-**Where the proofs stop.** The laws about runs don't cover a handle or a checkpoint that's taken to another store, or an action that replaces its store with another. `checkpoint`, `attempt` and the `new_` calls aren't proved never to panic.
+**Where the proofs stop.** Nothing says what a handle or a checkpoint refers to in another store, and the laws about runs don't cover an action that replaces its store. `checkpoint`, `attempt` and the `new_` calls aren't proved never to panic.
 
 **Only tested**
 - That handles and checkpoints work in a copy of their store, and that the copy and its original then leave each other alone.
