@@ -55,7 +55,7 @@ An old value is moved to the trail, not copied. Only `update` and `pop` may copy
 With a million Int cells, test/large.stet measured about 2 ns to write a cell that's already saved, 10 ns to checkpoint, write and roll back, and 16 ns to checkpoint, write and commit.
 
 ## What's proved
-The proofs are checked here for a store of Text, and those about steps for a store of Int. A program that uses the package proves the trail's own rules again for its T, which takes some seconds. A *run* is any list of calls on one store, including attempts, nested to any depth, whose actions are runs too. The laws about runs are in proved.stet.
+The proofs are checked here for a store of Text. A program that uses the package proves the trail's own rules again for its T, which takes some seconds. A *run* is any list of calls on one store, including attempts, nested to any depth, whose actions are runs too. The laws about runs are in proved.stet.
 
 **Checkpoints and handles**
 - After any run, rolling back to a checkpoint that's still open gives a store that reads exactly as it did at the checkpoint.
@@ -73,19 +73,16 @@ The proofs are checked here for a store of Text, and those about steps for a sto
 - If the action is a run and then fails, the store is as it was: its values, its handles, its open checkpoints and the size of its trail.
 - The exception to both is an action that closes the attempt's own checkpoint, by closing an outer one. Exactly then, `attempt` fails with a `ClosedCheckpoint` of its own, and leaves the store as the action did.
 
-**What's saved, and what it costs**
+**What's saved**
 - A write saves only the cell, counter or stack position that it writes, and only if a checkpoint is open and the innermost level hasn't saved that yet. So it adds one save at most, and `truncate` at most one for each item that it removes. No other call adds any, apart from the writes inside an attempt.
 - No level holds two saves of the same cell, counter or stack position. After any run, a checkpoint holds no save of a cell, counter or stack that wasn't written since it was set.
-- A rollback takes the trail back to its size at the checkpoint, in at most one step for each save and each level that it removes.
-- Committing the innermost level into the one around it takes at most one step for each save in the smaller of the two, and one more.
-- Setting a checkpoint, and making, reading or writing one cell, counter or item, takes no steps.
-
-A *step* is roughly one pass of a loop, as Stet's prover counts them. The count isn't a limit on time, and leaves out such work as growing a list.
+- A rollback takes the trail back to its size at the checkpoint.
 
 **Where the proofs stop.** Nothing says what a handle or a checkpoint refers to in another store, and the laws about runs don't cover an action that replaces its store. `checkpoint`, `attempt` and the `new_` calls aren't proved never to panic.
 
 **Only tested**
 - That handles and checkpoints work in a copy of their store, and that the copy and its original then leave each other alone.
-- That values are moved and not copied, and the running times. The steps of `items`, `truncate` and other commits aren't proved.
+- That values are moved and not copied.
+- The running times. What a rollback has to restore is proved, but that it does no other work is only tested.
 
 tests/model.tests compares the store with one that's copied at each checkpoint, over generated runs with nested attempts and copied stores, and checks the trail's exact size after each call. test/large.stet runs the store with a million cells, items and levels.

@@ -457,8 +457,6 @@ internal spec fn Store.trail_size_at(self, checkpoint: Checkpoint) -> Int {
   @trail.level_start(checkpoint.index)
 }
 
-internal spec fn Store.level_size(self, depth: Int) -> Int { @trail.level_size(depth) }
-
 // The checkpoint that the store will give out if it's asked for one now.
 internal spec fn Store.next_checkpoint(self) -> Checkpoint {
   Checkpoint { index: @depth(), id: @next_id }

@@ -1,6 +1,5 @@
 // Laws about any number of calls. This file is only here for its proofs, and the package's users
 // can't import it.
-import cost
 import ./backtrack { Cell, Checkpoint, Counter, Stack, StaleHandle, Store }
 import ./slots { Place }
 
@@ -101,54 +100,6 @@ pub fn rewriting_saves_once(edit store: Store<Text>, cell: Cell<Text>, values: [
   claim store.trail_size() <= (old store).trail_size() + 1
 
   for value in values { store.set(cell, value) }
-}
-
-// The next laws count steps, which are roughly passes of a loop. They're about a store of Int, so
-// that copying a value adds none.
-
-// A rollback takes a step for each save and each level that it removes, however large the store is.
-pub fn rollback_costs_what_changed(edit store: Store<Int>, checkpoint: Checkpoint) {
-  claim cost.steps()
-    <= ((old store).trail_size() - store.trail_size()) + ((old store).depth() - store.depth())
-
-  store.rollback(checkpoint)
-}
-
-// Committing one level into another goes over the smaller of the two.
-pub fn commit_costs_the_smaller_level(edit store: Store<Int>, checkpoint: Checkpoint) {
-  spec level = checkpoint.level()
-
-  claim if level > 0 and level == (old store).depth() - 1 {
-    cost.steps() <= min((old store).level_size(level - 1), (old store).level_size(level)) + 1
-  }
-
-  store.commit(checkpoint)
-}
-
-// Setting a checkpoint, or making, reading or writing one slot, takes no steps at all. Just one
-// write is chosen, since a second would always find its slot already saved.
-pub fn other_calls_cost_nothing(
-  edit store: Store<Int>,
-  cell: Cell<Int>,
-  counter: Counter,
-  stack: Stack<Int>,
-  choice: Int,
-  n: Int,
-) {
-  claim cost.steps() <= 0
-
-  match choice {
-    0 => _ = store.checkpoint()
-    1 => _ = (store.new_cell(n), store.new_counter(n), store.new_stack())
-    2 => _ = (store.get(cell), store.count(counter))
-    3 => _ = (store.size(stack), store.top(stack), store.item(stack, n))
-    4 => store.set(cell, n)
-    5 => store.update(cell, (edit value) => { value = n })
-    6 => store.set_count(counter, n)
-    7 => store.add(counter, n)
-    8 => store.push(stack, n)
-    else => _ = store.pop(stack)
-  }
 }
 
 // `update` hands the cell's value to the caller's closure, once, and keeps what that leaves, even

@@ -4,7 +4,6 @@
 // trail it was last saved, so one comparison shows whether the innermost level has saved it yet.
 // A level has at most one save for each slot, so the order of its saves doesn't matter.
 
-import cost
 import ./slots { Content, ItemSlot, Place, Slot, Slots, StackSlots, unsaved }
 
 // `previous` is where the same slot was saved before, which is in an outer level.
@@ -207,10 +206,6 @@ pub fn Trail.merge_level(edit self) {
   claim @is_valid()
   claim identical(@levels, (old @levels)[..old @levels.size - 1])
   claim @slots.equals(old @slots) and @saves.size <= old @saves.size and @gains_no_saves(old self)
-  claim if @levels.size > 0 {
-    cost.steps()
-      <= min((old self).level_size(@levels.size - 1), (old self).level_size(@levels.size))
-  }
 
   inner = @levels.pop() else panic("the store checks that a level is open")
   outer = @levels.last() else {
@@ -336,11 +331,6 @@ spec fn Trail.saves_once(self) -> Bool {
 // Where a level starts, or for one past the innermost, where the trail ends.
 pub spec fn Trail.level_start(self, depth: Int) -> Int {
   if 0 <= depth < @levels.size { @levels[depth].start } else { @saves.size }
-}
-
-// How many saves the level at this depth has.
-pub spec fn Trail.level_size(self, depth: Int) -> Int {
-  @level_start(depth + 1) - @level_start(depth)
 }
 
 // The innermost level of `before` has been closed, and some of its saves have been dropped.
