@@ -274,6 +274,26 @@ test "an attempt says so if its action closed its checkpoint" {
   }) fails ClosedCheckpoint {}
 }
 
+test "one catch handles every failure of nested attempts" {
+  var store = Store<Int>.new(), seen = ""
+  cell = store.new_cell(1)
+  store.attempt((edit outer) => {
+    outer.set(cell, 2)
+    outer.attempt((edit inner) => {
+      inner.set(cell, 3)
+      if inner.get(cell) == 3 { fail DeadEnd {} }
+    })
+  }) catch failure {
+    seen = match failure {
+      DeadEnd(_) => "dead end"
+      StaleHandle(_) => "stale"
+      ClosedCheckpoint(_) => "closed"
+    }
+  }
+
+  expect seen == "dead end" and store.get(cell) == 1 and store.depth() == 0
+}
+
 test "handles and checkpoints work in a later copy, which leaves its original alone" {
   var original = Store<Text>.new()
   name = original.new_cell("first")
