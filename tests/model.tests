@@ -1,6 +1,6 @@
 // Compares the store with a model that copies everything at each checkpoint. Both are given every
 // handle and checkpoint that has been made so far, including stale and closed ones.
-import backtrack { Cell, Checkpoint, ClosedCheckpoint, Counter, Stack, StaleHandle, Store }
+import backtrack { Cell, Checkpoint, ClosedCheckpoint, Counter, Overflow, Stack, StaleHandle, Store }
 import random
 
 // Things are numbered in the order they were made, and one that's missing has been removed.
@@ -37,10 +37,26 @@ fn Model.commit(edit self, level: Size) {
   }
 }
 
-// How a closure ends, once it has made its changes.
-type Ending = finish | give_up
+// How a closure ends, once it has made its changes. It may fail with a type of its own, or pass on
+// one of the store's.
+type Ending = finish | give_up | stale | closed | overflow
 
 data GaveUp {}
+
+fn end(ending: Ending) {
+  match ending {
+    :finish => {}
+    :give_up => fail GaveUp {}
+    :stale => fail StaleHandle {}
+    :closed => fail ClosedCheckpoint {}
+    :overflow => fail Overflow {}
+  }
+}
+
+// Half of the closures finish.
+fn random_ending(edit rng: random.Rng) -> Ending {
+  if rng.below(2) == 0 { :finish } else { Ending.all[1 + rng.below(Ending.all.size - 1)] }
+}
 
 // A step's first number picks a handle or a checkpoint.
 type Step =
@@ -130,9 +146,14 @@ fn Pair.run(edit self, step: Step) {
       var seen = Ending.finish
       @store.update(@cells[n], (edit text) => {
         text.add("!")
-        if ending == :give_up { fail GaveUp {} }
-      }) catch GaveUp(_) {
-        seen = :give_up
+        end(ending)
+      }) catch failure {
+        seen = match failure {
+          GaveUp(_) => :give_up
+          StaleHandle(_) => :stale
+          ClosedCheckpoint(_) => :closed
+          Overflow(_) => :overflow
+        }
       }
 
       expect seen == ending
@@ -206,7 +227,7 @@ fn Pair.run(edit self, step: Step) {
   }
 }
 
-type Outcome = answered(Int) | gave_up | closed
+type Outcome = answered(Int) | failed(Ending)
 
 // The steps may be any at all, so they can nest attempts, leave checkpoints open, and close the
 // ones around this attempt.
@@ -220,24 +241,26 @@ fn Pair.run_attempt(edit self, steps: [Step], ending: Ending) {
     swap(edit @store, edit trial)
     @run_all(steps) catch refusal { panic("the model allows a step that failed: {refusal}") }
     swap(edit @store, edit trial)
-    if ending == :give_up { fail GaveUp {} }
+    end(ending)
     Outcome.answered(steps.size)
   }) catch failure {
     match failure {
-      GaveUp(_) => Outcome.gave_up
-      ClosedCheckpoint(_) => Outcome.closed
+      GaveUp(_) => Outcome.failed(:give_up)
+      StaleHandle(_) => Outcome.failed(:stale)
+      ClosedCheckpoint(_) => Outcome.failed(:closed)
+      Overflow(_) => Outcome.failed(:overflow)
     }
   }
 
   @store = store
   is_still_open = @model.snapshots.get(level) is some(snapshot) and snapshot.number is none
   if not is_still_open {
-    expect outcome == :closed
+    expect outcome == :failed(:closed)
   } else if ending == :finish {
     expect outcome == :answered(steps.size)
     @model.commit(level)
   } else {
-    expect outcome == :gave_up
+    expect outcome == :failed(ending)
     @model.rollback(level)
   }
 }
@@ -303,7 +326,7 @@ fn Pair.random_step(self, edit rng: random.Rng) -> Step {
     14 => if value < 50 { :commit(pick) } else { :rollback(pick) }
     15 => [Step.new_cell(value), :new_counter(1), :new_stack][value % 3]
     16..=20 => :set(pick, value)
-    21..=22 => :update(pick, Ending.all[value % 2])
+    21..=22 => :update(pick, random_ending(edit rng))
     23..=26 => :add(pick, i8(value))
     27..=33 => :push(pick, value)
     34..=38 => :pop(pick)
@@ -321,7 +344,7 @@ fn Pair.random_attempt(self, edit rng: random.Rng, depth: Int) -> Step {
     )
   }
 
-  :attempt(steps, Ending.all[rng.below(2)])
+  :attempt(steps, random_ending(edit rng))
 }
 
 // Generated lists are short, and close most of their checkpoints early. These runs are long, nest
