@@ -143,10 +143,14 @@ pub fn Store.commit(edit self, checkpoint: Checkpoint) fails ClosedCheckpoint {
 }
 
 // Runs `action` under a checkpoint of its own. If it returns, its changes are committed. If it
-// fails, they're rolled back and the failure is passed on. It fails with ClosedCheckpoint only if
-// the action closes an outer checkpoint, and so closes this one too.
-pub fn Store.attempt<T: Owned, R: Owned, E>(edit self, action: fn(edit Store<T>) -> R fails E) -> R
-    fails ClosedCheckpoint | E {
+// fails, they're rolled back and the failure is passed on, even if that's ClosedCheckpoint. If the
+// action closes an outer checkpoint, and so this one too, the store stays as the action left it,
+// and the call fails with a ClosedCheckpoint of its own.
+pub fn Store.attempt<T: Owned, R: Owned, E>(
+  edit self,
+  // Unless ClosedCheckpoint is listed here, a caller can't catch it from a nest of attempts.
+  action: fn(edit Store<T>) -> R fails ClosedCheckpoint | E,
+) -> R fails ClosedCheckpoint | E {
   spec own = (old self).next_checkpoint()
 
   // `action` runs once, on the store as it was. Below, `trial` is the store that it leaves.
@@ -165,7 +169,7 @@ pub fn Store.attempt<T: Owned, R: Owned, E>(edit self, action: fn(edit Store<T>)
 
   claim every run<T>(trial) failed _ {
     if trial.is_open(own) {
-      fails and not fails ClosedCheckpoint and @closed_from(trial, own)
+      fails and @closed_from(trial, own)
     } else {
       fails ClosedCheckpoint and identical(self, trial)
     }
@@ -188,8 +192,10 @@ pub fn Store.attempt<T: Owned, R: Owned, E>(edit self, action: fn(edit Store<T>)
 }
 
 // A claim can't name a closure's calls, so those of `attempt` name this function's.
-fn run<T: Owned, R: Owned, E>(edit store: Store<T>, action: fn(edit Store<T>) -> R fails E) -> R
-    fails E {
+fn run<T: Owned, R: Owned, E>(
+  edit store: Store<T>,
+  action: fn(edit Store<T>) -> R fails ClosedCheckpoint | E,
+) -> R fails ClosedCheckpoint | E {
   action(edit store)
 }
 
@@ -241,11 +247,14 @@ pub fn Store.set(edit self, cell: Cell<T>, take value: T) fails StaleHandle {
 }
 
 // Changes a cell's value in place, which suits a large one. The value is copied the first time
-// that a level saves it. If `change` fails, what it has done stays until a rollback.
-pub fn Store.update<T: Owned + Copy, E>(edit self, cell: Cell<T>, change: fn(edit T) fails E)
-    fails StaleHandle | E {
-  claim (fails StaleHandle) == not (old self).has_cell(cell)
-  claim if not (old self).has_cell(cell) { fails and identical(self, old self) }
+// that a level saves it. If `change` fails, what it has done stays until a rollback. That goes for
+// a StaleHandle from `change` too, and `has_cell` tells it from this call's own.
+pub fn Store.update<T: Owned + Copy, E>(
+  edit self,
+  cell: Cell<T>,
+  change: fn(edit T) fails StaleHandle | E,
+) fails StaleHandle | E {
+  claim if not (old self).has_cell(cell) { fails StaleHandle and identical(self, old self) }
   claim @only_cell_changed(old self, cell)
   claim if (old self).has_cell(cell) { @trail.saves_just(old @trail, cell.place()) }
 

@@ -1,10 +1,11 @@
 // Laws about any number of calls. This file is only here for its proofs, and the package's users
 // can't import it.
-import ./backtrack { Cell, Checkpoint, Counter, Stack, StaleHandle, Store }
+import ./backtrack { Cell, Checkpoint, ClosedCheckpoint, Counter, Stack, StaleHandle, Store }
 import ./slots { Place }
 
-// How a closure ends, once it has made its changes.
-pub type Ending = finish | give_up
+// How a closure ends, once it has made its changes. It may fail with a type of its own, or with one
+// that `update` or `attempt` also fails with.
+pub type Ending = finish | give_up | stale | closed
 
 pub data GaveUp {}
 
@@ -40,9 +41,11 @@ pub fn rollback_matches_a_copy(edit store: Store<Text>, calls: [Call]) {
   store.rollback(checkpoint)
 }
 
-// An attempt that gives up leaves the store as it was, whatever calls its action made.
+// An attempt that fails leaves the store as it was, whatever calls its action made.
 pub fn failed_attempt_changes_nothing(edit store: Store<Text>, calls: [Call], ending: Ending) {
-  claim if fails GaveUp(_) {
+  spec keeps_outer = not calls.any(call => call.closes((old store).next_checkpoint()))
+
+  claim if fails and (keeps_outer or not fails ClosedCheckpoint) {
     store.reads_like(old store)
       and store.trail_size() == (old store).trail_size()
       and every checkpoint: Checkpoint {
@@ -51,9 +54,13 @@ pub fn failed_attempt_changes_nothing(edit store: Store<Text>, calls: [Call], en
   }
 
   // It ends as its action does, unless that closes a checkpoint that it didn't open.
-  claim if not calls.any(call => call.closes((old store).next_checkpoint())) {
-    store.depth() == (old store).depth()
-      and if ending == :give_up { fails GaveUp } else { succeeds }
+  claim if keeps_outer {
+    store.depth() == (old store).depth() and match ending {
+      :finish => succeeds
+      :give_up => fails GaveUp
+      :stale => fails StaleHandle
+      :closed => fails ClosedCheckpoint
+    }
   }
 
   attempt_all(edit store, calls, ending)
@@ -107,9 +114,12 @@ pub fn rewriting_saves_once(edit store: Store<Text>, cell: Cell<Text>, values: [
 pub fn swap_by_update(edit store: Store<Text>, cell: Cell<Text>, edit spare: Text, ending: Ending) {
   claim never panics
   claim if (old store).has_cell(cell) {
-    store.get(cell) == old spare
-      and spare == (old store).get(cell)
-      and if ending == :give_up { fails GaveUp } else { succeeds }
+    store.get(cell) == old spare and spare == (old store).get(cell) and match ending {
+      :finish => succeeds
+      :give_up => fails GaveUp
+      :stale => fails StaleHandle
+      :closed => fails ClosedCheckpoint
+    }
   } else {
     fails StaleHandle and spare == old spare
   }
@@ -129,10 +139,12 @@ pub fn swap_by_attempt(
 ) {
   claim if (old store).has_cell(cell) {
     spare == (old store).get(cell)
-      and if ending == :give_up {
-        fails GaveUp and store.get(cell) == (old store).get(cell)
-      } else {
-        succeeds and store.get(cell) == old spare
+      and store.get(cell) == (if ending == :finish { old spare } else { (old store).get(cell) })
+      and match ending {
+        :finish => succeeds
+        :give_up => fails GaveUp
+        :stale => fails StaleHandle
+        :closed => fails ClosedCheckpoint
       }
   }
 
@@ -193,7 +205,12 @@ fn make(edit store: Store<Text>, call: Call) {
 }
 
 fn end(ending: Ending) {
-  if ending == :give_up { fail GaveUp {} }
+  match ending {
+    :finish => {}
+    :give_up => fail GaveUp {}
+    :stale => fail StaleHandle {}
+    :closed => fail ClosedCheckpoint {}
+  }
 }
 
 // Whether the call is a write to the cell, counter or stack that this slot belongs to.

@@ -1,6 +1,8 @@
 // Compares the store with a model that copies everything at each checkpoint. Both are given every
 // handle and checkpoint that has been made so far, including stale and closed ones.
-import backtrack { Cell, Checkpoint, ClosedCheckpoint, Counter, Overflow, Stack, StaleHandle, Store }
+import backtrack {
+  Cell, Checkpoint, ClosedCheckpoint, Counter, Overflow, Stack, StaleHandle, Store,
+}
 import random
 
 // Things are numbered in the order they were made, and one that's missing has been removed.
