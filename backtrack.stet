@@ -316,6 +316,7 @@ pub fn Store.add(edit self, counter: Counter, amount: Int) fails StaleHandle | O
   claim succeeds
     == ((old self).has_counter(counter)
       and Int.min_value() <= (old self).count(counter) + amount <= Int.max_value())
+  claim (fails StaleHandle) == not (old self).has_counter(counter)
   claim if fails { identical(self, old self) }
   claim if succeeds { @count(counter) == (old self).count(counter) + amount }
   claim @only_counter_changed(old self, counter)
