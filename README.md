@@ -34,7 +34,7 @@ A `Store<T>` keeps a T in each cell and stack item, and an Int in each counter. 
 | `checkpoint()` | Opens a checkpoint, inside any that are open. |
 | `rollback(checkpoint)` | Restores what was there, and removes whatever was made since. |
 | `commit(checkpoint)` | Keeps the changes. An outer checkpoint can still take them back. |
-| `attempt((edit trial) => …)` | Runs a closure under its own checkpoint. It commits if the closure returns, and rolls back if it fails. |
+| `attempt((edit trial) => …)` | Runs a closure under its own checkpoint. It commits if the closure returns, even with none or false, and rolls back if it fails. |
 | `is_open(checkpoint)`, `depth()`, `trail_size()` | Say whether a checkpoint is open, how many are, and how many old values they keep. |
 | `new_cell(value)`, `get(cell)`, `set(cell, value)` | Make, read and write a cell. |
 | `update(cell, (edit value) => …)` | Changes a cell's value in place. |
@@ -45,12 +45,12 @@ A `Store<T>` keeps a T in each cell and stack item, and an Int in each counter. 
 
 - **A commit or a rollback closes the checkpoint,** and any inside it. Using a closed one fails with `ClosedCheckpoint`, and changes nothing.
 - **A rollback removes the cells, counters and stacks that were made after its checkpoint.** Using their handles fails with `StaleHandle`, and changes nothing.
-- **Handles and checkpoints are small values that you can copy and store.** They belong to the store that made them, and to copies of it that are made afterward. Another store, even an earlier copy, can't always tell them from its own, so don't mix them.
+- **Handles and checkpoints are small values that you can copy and store.** They have no `==`. They belong to the store that made them, and to copies of it that are made afterward. Don't use them with another store, or an earlier copy, which may take them for its own and change the wrong thing without failing.
 
 ## Cost
 Each cell, counter and stack position is saved at most once per level, even after inner levels are committed into it. A rollback takes one step for each save, each level and each thing that it removes. A commit goes over the smaller of the two levels that it joins, or over all the saves if it closes the outermost. `items` and `truncate` take a step for each item, and the other calls take constant time (amortized).
 
-An old value is moved to the trail, not copied. Only `update` and `pop` may copy one, once per level, when a checkpoint still needs it. A stack keeps room for the most items that it has ever had.
+An old value is moved to the trail, not copied. Only `update` and `pop` may copy one, when they're the first in their level to write that cell or stack position. `update` does so even for a cell that was made in that level. A stack keeps room for the most items that it has ever had.
 
 With a million Int cells, test/large.stet measured about 2 ns to write a cell that's already saved, 10 ns to checkpoint, write and roll back, and 16 ns to checkpoint, write and commit.
 
@@ -61,7 +61,7 @@ The proofs are checked here for a store of Text. A program that uses the package
 - After any run, rolling back to a checkpoint that's still open gives a store that reads exactly as it did at the checkpoint.
 - Setting or committing a checkpoint changes no value.
 - A commit or a rollback is refused exactly when the checkpoint isn't open, and then changes nothing. Otherwise it closes that checkpoint and the inner ones, and no others. A closed checkpoint never opens again.
-- A handle that a rollback removed stays stale. A call is refused if its handle is stale, and then changes nothing.
+- A handle that a rollback removed stays stale. A call fails with `StaleHandle` if its handle is stale, and then changes nothing.
 
 **Reads and writes**
 - A cell or a counter reads back what was set, and a stack pushes, pops and truncates as a list does. No write changes anything else.
@@ -70,15 +70,15 @@ The proofs are checked here for a store of Text. A program that uses the package
 
 **Attempts**
 - `attempt` runs its action once. If the action returns, `attempt` returns its answer and keeps its changes.
-- If the action is a run and then fails, the store is as it was: its values, its handles, its open checkpoints and the size of its trail.
-- The exception to both is an action that closes the attempt's own checkpoint, by closing an outer one. Exactly then, `attempt` fails with a `ClosedCheckpoint` of its own, and leaves the store as the action did.
+- If the action is a run and then fails, the store is as it was: its values, its handles, its open checkpoints and the size of its trail. `attempt` passes the failure on, even if that's `StaleHandle` or `ClosedCheckpoint`.
+- The exception to both is an action that closes the attempt's own checkpoint, by closing an outer one. Then `attempt` fails with a `ClosedCheckpoint` of its own, and leaves the store as the action did.
 
 **What's saved**
 - A write saves only the cell, counter or stack position that it writes, and only if a checkpoint is open and the innermost level hasn't saved that yet. So it adds one save at most, and `truncate` at most one for each item that it removes. No other call adds any, apart from the writes inside an attempt.
 - No level holds two saves of the same cell, counter or stack position. After any run, a checkpoint holds no save of a cell, counter or stack that wasn't written since it was set.
 - A rollback takes the trail back to its size at the checkpoint.
 
-**Where the proofs stop.** Nothing says what a handle or a checkpoint refers to in another store, and the laws about runs don't cover an action that replaces its store. `checkpoint`, `attempt` and the `new_` calls aren't proved never to panic.
+**Where the proofs stop.** Nothing says what a handle or a checkpoint refers to in another store, and the laws about runs don't cover an action that replaces its store. `checkpoint`, `attempt` and the `new_` calls aren't proved never to panic. A file that says `must not panic` can't write to a store, but `claim never panics` on your own function can rely on the calls that are proved.
 
 **Only tested**
 - That handles and checkpoints work in a copy of their store, and that the copy and its original then leave each other alone.
