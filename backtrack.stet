@@ -2,42 +2,45 @@
 // try something, and then keep the changes or take them back, in time proportional to what changed.
 //
 // A handle or a checkpoint belongs to the store that made it, and to later copies of that store.
+// A store with another label refuses it.
 
 pub module
 
 import ./slots { Place }
 import ./trail { Trail }
 
-// Each handle has a position and an id. A rollback frees positions for reuse, but an id is only
-// given out once, so an old handle can't reach whatever takes its place.
+// Each handle has its store's label, a position and an id. A rollback frees positions for reuse,
+// but an id is only given out once, so an old handle can't reach whatever takes its place.
 
 // Refers to one value in a store.
-pub type Cell<T> { index: Size, id: Int }
+pub type Cell<T> { label: Int, index: Size, id: Int }
 
 // Refers to an Int in a store, whatever type its cells hold.
-pub type Counter { index: Size, id: Int }
+pub type Counter { label: Int, index: Size, id: Int }
 
 // Refers to a stack of values in a store.
-pub type Stack<T> { index: Size, id: Int }
+pub type Stack<T> { label: Int, index: Size, id: Int }
 
 // A point that a store can return to. It's open until it's committed or rolled back.
-pub type Checkpoint { index: Size, id: Int }
+pub type Checkpoint { label: Int, index: Size, id: Int }
 
-// The handle was made after a checkpoint that has since been rolled back.
+// The handle was made after a checkpoint that has since been rolled back, or by another store.
 pub data StaleHandle {}
 
-// The checkpoint, or one around it, has already been closed.
+// The checkpoint, or one around it, has already been closed, or it's from another store.
 pub data ClosedCheckpoint {}
 
 // A counter's new value wouldn't fit in an Int.
 pub data Overflow {}
 
 StaleHandle is Shown {
-  fn text(self) -> Text { "the handle refers to something that a rollback removed" }
+  fn text(self) -> Text {
+    "the handle refers to something that a rollback removed, or is from another store"
+  }
 }
 
 ClosedCheckpoint is Shown {
-  fn text(self) -> Text { "the checkpoint is already closed" }
+  fn text(self) -> Text { "the checkpoint is already closed, or is from another store" }
 }
 
 Overflow is Shown {
@@ -46,7 +49,7 @@ Overflow is Shown {
 
 // Owns counters, and cells and stacks that hold a T. To hold several kinds of value, make T a
 // variant.
-pub type Store<T: Owned> { trail: Trail<T>, next_id: Int }
+pub type Store<T: Owned> { label: Int, trail: Trail<T>, next_id: Int }
   claim @trail.is_valid() and @has_only_given_ids()
   // `attempt` is left out since its action could do anything, even replace the store. proved.stet
   // covers the actions that only make the store's calls.
@@ -59,10 +62,12 @@ pub type Store<T: Owned> { trail: Trail<T>, next_id: Int }
   }
   claim every pub method except [attempt, truncate] { @trail_size() <= (old self).trail_size() + 1 }
 
-pub fn Store.new() -> Store<T> {
+// Makes an empty store. It refuses the handles and checkpoints of any store with another label, so
+// if a program has several stores, give each a label of its own.
+pub fn Store.new(label: Int = 0) -> Store<T> {
   claim result.depth() == 0 and result.trail_size() == 0
 
-  Store { trail: Trail<T>.new(), next_id: 0 }
+  Store { label, trail: Trail<T>.new(), next_id: 0 }
 }
 
 fn Store.new_id(edit self) -> Int {
@@ -80,7 +85,7 @@ pub fn Store.checkpoint(edit self) -> Checkpoint {
 
   claim @trail.saves_nothing(old @trail) and @trail_size_at(result) == (old self).trail_size()
 
-  checkpoint = Checkpoint { index: @depth(), id: @new_id() }
+  checkpoint = Checkpoint { label: @label, index: @depth(), id: @new_id() }
   @trail.open_level(checkpoint.id)
   checkpoint
 }
@@ -200,7 +205,9 @@ fn run<T: Owned, R: Owned, E>(
 }
 
 pub fn Store.is_open(self, checkpoint: Checkpoint) -> Bool {
-  @trail.levels.get(checkpoint.index) is some(level) and level.id == checkpoint.id
+  checkpoint.label == @label
+    and @trail.levels.get(checkpoint.index) is some(level)
+    and level.id == checkpoint.id
 }
 
 // How many checkpoints are open.
@@ -215,14 +222,14 @@ pub fn Store.new_cell(edit self, take value: T) -> Cell<T> {
   claim @same_counters(old self) and @same_stacks(old self)
   claim @trail.saves_nothing(old @trail)
 
-  cell = Cell<T> { index: @trail.slots.cells.size, id: @new_id() }
+  cell = Cell<T> { label: @label, index: @trail.slots.cells.size, id: @new_id() }
   @trail.add_cell(cell.id, value)
   cell
 }
 
-// Whether the cell is still there, or was removed by a rollback.
+// Whether the cell is this store's, and hasn't been removed by a rollback.
 pub fn Store.has_cell(self, cell: Cell<T>) -> Bool {
-  @trail.slots.cells.get(cell.index) is some(slot) and slot.id == cell.id
+  cell.label == @label and @trail.slots.cells.get(cell.index) is some(slot) and slot.id == cell.id
 }
 
 // Returns the cell's value, without copying it.
@@ -280,14 +287,16 @@ pub fn Store.new_counter(edit self, start: Int = 0) -> Counter {
   claim @same_cells(old self) and @same_stacks(old self)
   claim @trail.saves_nothing(old @trail)
 
-  counter = Counter { index: @trail.slots.counters.size, id: @new_id() }
+  counter = Counter { label: @label, index: @trail.slots.counters.size, id: @new_id() }
   @trail.add_counter(counter.id, start)
   counter
 }
 
-// Whether the counter is still there, or was removed by a rollback.
+// Whether the counter is this store's, and hasn't been removed by a rollback.
 pub fn Store.has_counter(self, counter: Counter) -> Bool {
-  @trail.slots.counters.get(counter.index) is some(slot) and slot.id == counter.id
+  counter.label == @label
+    and @trail.slots.counters.get(counter.index) is some(slot)
+    and slot.id == counter.id
 }
 
 pub fn Store.count(self, counter: Counter) -> Int fails StaleHandle {
@@ -333,14 +342,16 @@ pub fn Store.new_stack(edit self) -> Stack<T> {
   claim @same_cells(old self) and @same_counters(old self)
   claim @trail.saves_nothing(old @trail)
 
-  stack = Stack<T> { index: @trail.slots.stacks.size, id: @new_id() }
+  stack = Stack<T> { label: @label, index: @trail.slots.stacks.size, id: @new_id() }
   @trail.add_stack(stack.id)
   stack
 }
 
-// Whether the stack is still there, or was removed by a rollback.
+// Whether the stack is this store's, and hasn't been removed by a rollback.
 pub fn Store.has_stack(self, stack: Stack<T>) -> Bool {
-  @trail.slots.stacks.get(stack.index) is some(slots) and slots.id == stack.id
+  stack.label == @label
+    and @trail.slots.stacks.get(stack.index) is some(slots)
+    and slots.id == stack.id
 }
 
 // How many items the stack has.
@@ -469,7 +480,7 @@ internal spec fn Store.trail_size_at(self, checkpoint: Checkpoint) -> Int {
 
 // The checkpoint that the store will give out if it's asked for one now.
 internal spec fn Store.next_checkpoint(self) -> Checkpoint {
-  Checkpoint { index: @depth(), id: @next_id }
+  Checkpoint { label: @label, index: @depth(), id: @next_id }
 }
 
 // How many checkpoints were open around this one when it was set.

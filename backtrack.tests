@@ -365,7 +365,8 @@ test "values that can't be copied are moved to the trail, and back" {
 }
 
 test "each failure says what went wrong" {
-  expect "{StaleHandle {}}" == "the handle refers to something that a rollback removed"
-  expect "{ClosedCheckpoint {}}" == "the checkpoint is already closed"
+  expect "{StaleHandle {}}"
+    == "the handle refers to something that a rollback removed, or is from another store"
+  expect "{ClosedCheckpoint {}}" == "the checkpoint is already closed, or is from another store"
   expect "{Overflow {}}" == "the counter would overflow"
 }
