@@ -24,6 +24,13 @@ pub type Stack<T> { label: Int, index: Size, id: Int }
 // A point that a store can return to. It's open until it's committed or rolled back.
 pub type Checkpoint { label: Int, index: Size, id: Int }
 
+// Two from one store are equal only if the same call made them, since each call gives a new id.
+// Each of these can be a key too.
+Cell is Equal
+Counter is Equal
+Stack is Equal
+Checkpoint is Equal
+
 // The handle was made after a checkpoint that has since been rolled back, or by another store.
 pub data StaleHandle {}
 

@@ -56,6 +56,8 @@ test "any Int is a label" {
     for maker, cell in cells { expect store.has_cell(cell) == (maker == owner) }
     expect store.get(cells[owner]) == owner
   }
+
+  expect Set.of(cells).size == 4
 }
 
 test "a store with no label has the label 0" {
