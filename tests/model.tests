@@ -90,8 +90,8 @@ type Pair {
 fn picked(count: Size, pick: u8) -> Int { count - 1 - Int(pick) % count }
 
 // Starts with one of each, so that every step has something to pick.
-fn Pair.new() -> Pair {
-  var pair = Pair {}
+fn Pair.new(label: Int = 0) -> Pair {
+  var pair = Pair { store: Store<Text>.new(label) }
   for step in [Step.new_cell(0), :new_counter(0), :new_stack, :checkpoint] { pair.run(step) }
   pair
 }
@@ -400,4 +400,63 @@ test "they agree when a long run is handed from copy to copy" {
   }
 
   pair.unwind()
+}
+
+// Tries every call with everything that a store with another label has made. The model takes no
+// step, since none of them may change anything.
+fn Pair.expect_refusals(edit self, other: Pair) {
+  for cell in other.cells {
+    expect not @store.has_cell(cell)
+    expect @store.get(cell) fails StaleHandle {}
+    expect @store.set(cell, "?") fails StaleHandle {}
+    expect @store.update(cell, (edit text) => text.add("?")) fails StaleHandle {}
+  }
+
+  for counter in other.counters {
+    expect not @store.has_counter(counter)
+    expect @store.count(counter) fails StaleHandle {}
+    expect @store.set_count(counter, 1000) fails StaleHandle {}
+    expect @store.add(counter, 1000) fails StaleHandle {}
+  }
+
+  for stack in other.stacks {
+    expect not @store.has_stack(stack)
+    expect @store.size(stack) fails StaleHandle {}
+    expect @store.top(stack) fails StaleHandle {}
+    expect @store.item(stack, 0) fails StaleHandle {}
+    expect @store.items(stack) fails StaleHandle {}
+    expect @store.push(stack, "?") fails StaleHandle {}
+    expect @store.pop(stack) fails StaleHandle {}
+    expect @store.truncate(stack, 0) fails StaleHandle {}
+  }
+
+  for checkpoint in other.checkpoints {
+    expect not @store.is_open(checkpoint)
+    expect @store.commit(checkpoint) fails ClosedCheckpoint {}
+    expect @store.rollback(checkpoint) fails ClosedCheckpoint {}
+  }
+
+  @expect_agreement()
+}
+
+fn are_all_different<K: Key + Plain>(keys: [K]) -> Bool { Set.of(keys).size == keys.size }
+
+// The twins take the same steps, so each handle of one differs only by its label from one of the
+// other's.
+test "stores with different labels refuse each other's handles, and no two handles are equal" (
+  label: Int,
+  steps: List<Step>,
+) {
+  var pair = Pair.new(label), twin = Pair.new(label ^ each(1, Int.min_value()))
+  for step in steps {
+    pair.run_all([step])
+    twin.run_all([step])
+    pair.expect_refusals(twin)
+  }
+
+  pair.unwind()
+  expect are_all_different(pair.cells + twin.cells)
+  expect are_all_different(pair.counters + twin.counters)
+  expect are_all_different(pair.stacks + twin.stacks)
+  expect are_all_different(pair.checkpoints + twin.checkpoints)
 }
