@@ -47,6 +47,31 @@ A `Store<T>` keeps a T in each cell and stack item, and an Int in each counter. 
 - **A rollback removes the cells, counters and stacks that were made after its checkpoint.** Using their handles fails with `StaleHandle`, and changes nothing.
 - **Handles and checkpoints are small values that you can copy and store.** They have no `==`. They belong to the store that made them, and to copies of it that are made afterward. Don't use them with another store, or an earlier copy, which may take them for its own and change the wrong thing without failing.
 
+## Jumping back from inside an attempt
+An action may close a checkpoint that's outside its attempt, but `attempt` then fails with `ClosedCheckpoint`, and the action's own failure is lost. To jump back and keep the reason, fail with the checkpoint, and roll back to it outside the attempts:
+
+```stet
+import vendor/backtrack { Checkpoint, Store }
+
+data Jump { target: Checkpoint, reason: Text }
+
+fn main() {
+  var store = Store<Int>.new()
+  cell = store.new_cell(0)
+  start = store.checkpoint()
+  store.set(cell, 1)
+  store.attempt((edit trial) => {
+    trial.set(cell, 2)
+    if trial.get(cell) == 2 { fail Jump { target: start, reason: "clash" } }
+  }) catch Jump(jump) {
+    store.rollback(jump.target)
+    Console.print("{jump.reason} {store.get(cell)}")  // clash 0
+  }
+}
+```
+
+The checkpoint has to be one that was set before those attempts began, since each closes any that were set inside it.
+
 ## Cost
 Each cell, counter and stack position is saved at most once per level, even after inner levels are committed into it. A rollback takes one step for each save, each level and each thing that it removes. A commit goes over the smaller of the two levels that it joins, or over all the saves if it closes the outermost. `items` and `truncate` take a step for each item, and the other calls take constant time (amortized).
 

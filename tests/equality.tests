@@ -1,5 +1,5 @@
 // An importer can compare handles and checkpoints, and use them as keys.
-import backtrack { Cell, Store }
+import backtrack { Cell, Checkpoint, Store }
 
 test "a cell equals only itself, whatever it holds and even once it's removed" {
   var store = Store<Int>.new()
@@ -75,4 +75,27 @@ test "cells that point at each other make a union-find, whose unions can be take
 
   store.rollback(checkpoint)
   expect Set.of([p, q, r].map(cell => find(store, cell))).size == 3
+}
+
+data Jump { target: Checkpoint, reason: Text }
+
+test "a failure that holds a checkpoint jumps back from nested attempts, and keeps its reason" {
+  var store = Store<Int>.new(), caught: Jump? = none
+  cell = store.new_cell(0)
+  checkpoint = store.checkpoint()
+  store.set(cell, 1)
+  store.attempt((edit outer) => {
+    outer.set(cell, 2)
+    outer.attempt((edit inner) => {
+      inner.set(cell, 3)
+      if inner.get(cell) == 3 { fail Jump { target: checkpoint, reason: "clash" } }
+    })
+  }) catch Jump(failure) {
+    caught = failure
+  }
+
+  jump = caught else panic("the attempts didn't fail")
+  expect jump.reason == "clash" and jump.target == checkpoint and store.get(cell) == 1
+  store.rollback(jump.target)
+  expect store.get(cell) == 0 and store.depth() == 0
 }
