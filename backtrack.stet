@@ -63,7 +63,7 @@ pub type Store<T: Owned> { label: Int, trail: Trail<T>, next_id: Int }
   claim every pub method except [attempt] {
     @keeps_snapshots(old self) and @revives_nothing(old self)
   }
-  claim every pub method except [attempt] { @follows(old self) }
+  claim every pub method except [attempt] { @label == old @label and @follows(old self) }
   claim every pub method except [attempt, checkpoint, commit, rollback] {
     identical(@trail.levels, old @trail.levels)
   }
@@ -72,7 +72,7 @@ pub type Store<T: Owned> { label: Int, trail: Trail<T>, next_id: Int }
 // Makes an empty store. It refuses the handles and checkpoints of any store with another label, so
 // if a program has several stores, give each a label of its own.
 pub fn Store.new(label: Int = 0) -> Store<T> {
-  claim result.depth() == 0 and result.trail_size() == 0
+  claim result.label == label and result.depth() == 0 and result.trail_size() == 0
 
   Store { label, trail: Trail<T>.new(), next_id: 0 }
 }
@@ -500,7 +500,9 @@ pub spec fn Store.reads_like(self, other: Store<T>) -> Bool {
 
 // The checkpoint is open, and was set when the store held what `then` holds.
 pub spec fn Store.remembers(self, checkpoint: Checkpoint, then: Store<T>) -> Bool {
-  @is_open(checkpoint) and identical(@trail.levels[checkpoint.index].snapshot, then.trail.slots)
+  @is_open(checkpoint)
+    and @label == then.label
+    and identical(@trail.levels[checkpoint.index].snapshot, then.trail.slots)
 }
 
 // A checkpoint stands for the same contents for as long as it's open.
@@ -539,9 +541,10 @@ spec fn Store.has_only_given_ids(self) -> Bool {
     and (every stack in @trail.slots.stacks { @has_given(stack.id) })
 }
 
-// A closed checkpoint stays closed, and a stale handle stays stale.
+// A closed checkpoint stays closed, and a stale handle stays stale, as does another store's.
 pub spec fn Store.revives_nothing(self, before: Store<T>) -> Bool {
-  before.next_id <= @next_id
+  @label == before.label
+    and before.next_id <= @next_id
     and (every checkpoint: Checkpoint {
       if before.has_given(checkpoint.id) and @is_open(checkpoint) { before.is_open(checkpoint) }
     })
@@ -625,7 +628,7 @@ spec fn Store.only_top_changed(self, before: Store<T>, stack: Stack<T>) -> Bool 
 }
 
 proof fn equal_slots_read_alike<T: Owned>(a: Store<T>, b: Store<T>) {
-  require a.trail.slots.equals(b.trail.slots)
+  require a.label == b.label and a.trail.slots.equals(b.trail.slots)
   claim a.reads_like(b)
 
   prove every cell: Cell<T> { a.same_cell(b, cell) } by {
@@ -655,6 +658,7 @@ proof fn equal_slots_read_alike<T: Owned>(a: Store<T>, b: Store<T>) {
 }
 
 proof fn shortened_slots_read_alike<T: Owned>(now: Store<T>, before: Store<T>, stack: Stack<T>) {
+  require now.label == before.label
   require before.has_stack(stack) and now.trail.slots.has_ids_of(before.trail.slots)
   require now.trail.slots.differs_only_from(before.trail.slots, stack.index, now.size(stack))
   claim now.only_top_changed(before, stack)

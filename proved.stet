@@ -26,6 +26,10 @@ pub type Call =
   | pop(Stack<Text>)
   | truncate(Stack<Text>, Size)
 
+// Anything that a store hands out.
+pub type Handle = cell(Cell<Text>) | counter(Counter) | stack(Stack<Text>) | checkpoint(Checkpoint)
+pub type Kind = cell | counter | stack | checkpoint
+
 // Whatever happens after a checkpoint, including inner commits and attempts, rolling back to it
 // gives a store that reads just like a copy made at the time. Rollback's own claim says that it
 // succeeds unless the calls closed the checkpoint.
@@ -89,6 +93,49 @@ pub fn removed_for_good(
   store.rollback(checkpoint)
   make_all(edit store, calls)
   handles
+}
+
+// Whatever two stores with different labels have done, neither accepts what the other makes. Each
+// call's own claims say that it fails on what isn't accepted, and changes nothing.
+pub fn other_labels_are_refused(
+  label: Int,
+  other_label: Int,
+  calls: [Call],
+  other_calls: [Call],
+  kind: Kind,
+) -> Bool {
+  claim if label != other_label { result }
+
+  var store = Store<Text>.new(label), other = Store<Text>.new(other_label)
+  make_all(edit store, calls)
+  make_all(edit other, other_calls)
+  foreign = new_handle(edit other, kind)
+  not accepts(store, foreign)
+}
+
+// Stores with different labels never make equal handles, whatever they've done.
+pub fn other_labels_make_other_handles(
+  label: Int,
+  other_label: Int,
+  calls: [Call],
+  other_calls: [Call],
+  kind: Kind,
+) -> (Handle, Handle) {
+  claim if label != other_label { result.0 != result.1 }
+
+  var store = Store<Text>.new(label), other = Store<Text>.new(other_label)
+  make_all(edit store, calls)
+  make_all(edit other, other_calls)
+  (new_handle(edit store, kind), new_handle(edit other, kind))
+}
+
+// A store never makes the same handle twice, even if the calls in between remove the first.
+pub fn never_made_twice(edit store: Store<Text>, kind: Kind, calls: [Call]) -> (Handle, Handle) {
+  claim result.0 != result.1
+
+  first = new_handle(edit store, kind)
+  make_all(edit store, calls)
+  (first, new_handle(edit store, kind))
 }
 
 // A checkpoint keeps no old value of anything that the calls since then didn't write to, whatever
@@ -201,6 +248,24 @@ fn make(edit store: Store<Text>, call: Call) {
     :push(stack, item) => store.push(stack, item)
     :pop(stack) => _ = store.pop(stack)
     :truncate(stack, size) => store.truncate(stack, size)
+  }
+}
+
+fn new_handle(edit store: Store<Text>, kind: Kind) -> Handle {
+  match kind {
+    :cell => :cell(store.new_cell(""))
+    :counter => :counter(store.new_counter())
+    :stack => :stack(store.new_stack())
+    :checkpoint => :checkpoint(store.checkpoint())
+  }
+}
+
+fn accepts(store: Store<Text>, handle: Handle) -> Bool {
+  match handle {
+    :cell(cell) => store.has_cell(cell)
+    :counter(counter) => store.has_counter(counter)
+    :stack(stack) => store.has_stack(stack)
+    :checkpoint(checkpoint) => store.is_open(checkpoint)
   }
 }
 
