@@ -31,6 +31,7 @@ A `Store<T>` keeps a T in each cell and stack item, and an Int in each counter. 
 ## Calls
 | Call | What it does |
 |-|-|
+| `Store<T>.new(label = 0)` | Makes an empty store. Its label is any Int, which never changes, and a copy keeps it. |
 | `checkpoint()` | Opens a checkpoint, inside any that are open. |
 | `rollback(checkpoint)` | Restores what was there, and removes whatever was made since. |
 | `commit(checkpoint)` | Keeps the changes. An outer checkpoint can still take them back. |
@@ -45,7 +46,9 @@ A `Store<T>` keeps a T in each cell and stack item, and an Int in each counter. 
 
 - **A commit or a rollback closes the checkpoint,** and any inside it. Using a closed one fails with `ClosedCheckpoint`, and changes nothing.
 - **A rollback removes the cells, counters and stacks that were made after its checkpoint.** Using their handles fails with `StaleHandle`, and changes nothing.
-- **Handles and checkpoints are small values that you can copy and store.** They have no `==`. They belong to the store that made them, and to copies of it that are made afterward. Don't use them with another store, or an earlier copy, which may take them for its own and change the wrong thing without failing.
+- **Handles and checkpoints are small values that you can copy, store and compare.** They have `==`, and can be a Map's key or a Set's member, whatever T is. Within one store, two are equal exactly when the same call made them, whatever they hold and even after a rollback. They belong to the store that made them, and to copies of it that are made afterward.
+- **If your program has several stores, give each its own label,** as in `Store<Int>.new(label: 1)`. A store refuses a handle from a store with another label with `StaleHandle`, and such a checkpoint with `ClosedCheckpoint`, and changes nothing. The `has_` calls and `is_open` answer false, and two handles from stores with different labels are never equal.
+- **Stores with the same label aren't told apart.** That goes for two with no label, and for a store and an earlier copy of it. One may take the other's handle or checkpoint for its own, and change the wrong thing without failing, and their handles may be equal.
 
 ## Jumping back from inside an attempt
 An action may close a checkpoint that's outside its attempt, but `attempt` then fails with `ClosedCheckpoint`, and the action's own failure is lost. To jump back and keep the reason, fail with the checkpoint, and roll back to it outside the attempts:
@@ -87,6 +90,12 @@ The proofs are checked here for a store of Text. A program that uses the package
 - Setting or committing a checkpoint changes no value.
 - A commit or a rollback is refused exactly when the checkpoint isn't open, and then changes nothing. Otherwise it closes that checkpoint and the inner ones, and no others. A closed checkpoint never opens again.
 - A handle that a rollback removed stays stale. A call fails with `StaleHandle` if its handle is stale, and then changes nothing.
+- A store never makes two equal handles or checkpoints, whatever run comes between them, even one that removes the first.
+
+**Labels**
+- No run changes a store's label.
+- After any runs on two stores with different labels, neither accepts a handle or a checkpoint that the other makes. A call that's given one fails, as it does for a stale handle or a closed checkpoint, and changes nothing.
+- Two such stores never make equal handles or checkpoints.
 
 **Reads and writes**
 - A cell or a counter reads back what was set, and a stack pushes, pops and truncates as a list does. No write changes anything else.
@@ -103,11 +112,13 @@ The proofs are checked here for a store of Text. A program that uses the package
 - No level holds two saves of the same cell, counter or stack position. After any run, a checkpoint holds no save of a cell, counter or stack that wasn't written since it was set.
 - A rollback takes the trail back to its size at the checkpoint.
 
-**Where the proofs stop.** Nothing says what a handle or a checkpoint refers to in another store, and the laws about runs don't cover an action that replaces its store. `checkpoint`, `attempt` and the `new_` calls aren't proved never to panic. A file that says `must not panic` can't write to a store, but `claim never panics` on your own function can rely on the calls that are proved.
+**Where the proofs stop.** Nothing says what a handle or a checkpoint refers to in another store with the same label, and the laws about runs don't cover an action that replaces its store. `checkpoint`, `attempt` and the `new_` calls aren't proved never to panic. A file that says `must not panic` can't write to a store, but `claim never panics` on your own function can rely on the calls that are proved.
 
 **Only tested**
-- That handles and checkpoints work in a copy of their store, and that the copy and its original then leave each other alone.
+- That handles and checkpoints work in a copy of their store, which keeps its label, and that the copy and its original then leave each other alone.
+- That a store of one type refuses the checkpoints of a store of another, and that a store with no label has the label 0.
+- That importers can use handles and checkpoints as keys, and can jump back from an attempt by failing with a checkpoint.
 - That values are moved and not copied.
 - The running times. What a rollback has to restore is proved, but that it does no other work is only tested.
 
-tests/model.tests compares the store with one that's copied at each checkpoint, over generated runs with nested attempts and copied stores, and checks the trail's exact size after each call. test/large.stet runs the store with a million cells, items and levels.
+tests/model.tests compares the store with one that's copied at each checkpoint, over generated runs with nested attempts, copied stores and the handles of a store with another label, and checks the trail's exact size after each call. test/large.stet runs the store with a million cells, items and levels.
