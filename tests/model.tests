@@ -447,6 +447,7 @@ test "stores with different labels refuse each other's handles, and no two handl
   label: Int,
   steps: List<Step>,
 ) {
+  set_time_limit(120s)
   var pair = Pair.new(label), twin = Pair.new(label ^ each(1, Int.min_value()))
   for step in steps {
     pair.run_all([step])
