@@ -1,5 +1,6 @@
-// Cells, counters and stacks that share one undo trail, with nested checkpoints. Set a checkpoint,
-// try something, and then keep the changes or take them back, in time proportional to what changed.
+// Cells, counters, stacks and tables that share one undo trail, with nested checkpoints. Set a
+// checkpoint, try something, and then keep the changes or take them back, in time proportional to
+// what changed.
 //
 // A handle or a checkpoint belongs to the store that made it, and to later copies of that store.
 // A store with another label refuses it.
@@ -21,6 +22,9 @@ pub type Counter { label: Int, index: Size, id: Int }
 // Refers to a stack of values in a store.
 pub type Stack<T> { label: Int, index: Size, id: Int }
 
+// Refers to a table in a store, which maps the store's type of key to values.
+pub type Table<T> { label: Int, index: Size, id: Int }
+
 // A point that a store can return to. It's open until it's committed or rolled back.
 pub type Checkpoint { label: Int, index: Size, id: Int }
 
@@ -29,6 +33,7 @@ pub type Checkpoint { label: Int, index: Size, id: Int }
 Cell is Equal
 Counter is Equal
 Stack is Equal
+Table is Equal
 Checkpoint is Equal
 
 // The handle was made after a checkpoint that has since been rolled back, or by another store.
@@ -54,9 +59,13 @@ Overflow is Shown {
   fn text(self) -> Text { "the counter would overflow" }
 }
 
-// Owns counters, and cells and stacks that hold a T. To hold several kinds of value, make T a
-// variant.
-pub type Store<T: Owned> { label: Int, trail: Trail<T>, next_id: Int }
+// Owns counters, and cells, stacks and tables that hold a T. To hold several kinds of value, make T
+// a variant. Its tables have keys of type K.
+pub type Store<T: Owned, K: Key + Owned + Copy = Text> {
+  label: Int,
+  trail: Trail<T, K>,
+  next_id: Int,
+}
   claim @trail.is_valid() and @has_only_given_ids()
   // `attempt` is left out since its action could do anything, even replace the store. proved.stet
   // covers the actions that only make the store's calls.
@@ -71,10 +80,10 @@ pub type Store<T: Owned> { label: Int, trail: Trail<T>, next_id: Int }
 
 // Makes an empty store. It refuses the handles and checkpoints of any store with another label, so
 // if a program has several stores, give each a label of its own.
-pub fn Store.new(label: Int = 0) -> Store<T> {
+pub fn Store.new(label: Int = 0) -> Store<T, K> {
   claim result.label == label and result.depth() == 0 and result.trail_size() == 0
 
-  Store { label, trail: Trail<T>.new(), next_id: 0 }
+  Store { label, trail: Trail<T, K>.new(), next_id: 0 }
 }
 
 fn Store.new_id(edit self) -> Int {
@@ -99,12 +108,12 @@ pub fn Store.checkpoint(edit self) -> Checkpoint {
 
 // Restores what was there at the checkpoint, and removes whatever was made since. It closes the
 // checkpoint, and any that are inside it.
-pub fn Store.rollback(edit self, checkpoint: Checkpoint) fails ClosedCheckpoint {
+pub inline fn Store.rollback(edit self, checkpoint: Checkpoint) fails ClosedCheckpoint {
   claim never panics
   claim terminates
   claim fails == not (old self).is_open(checkpoint)
   claim if fails { identical(self, old self) } else { @closed_from(old self, checkpoint) }
-  claim every then: Store<T> {
+  claim every then: Store<T, K> {
     if (old self).remembers(checkpoint, then) { @reads_like(then) }
   }
 
@@ -124,7 +133,7 @@ pub fn Store.rollback(edit self, checkpoint: Checkpoint) fails ClosedCheckpoint 
     @trail.undo_level()
   }
 
-  prove every then: Store<T> {
+  prove every then: Store<T, K> {
     if (old self).remembers(checkpoint, then) { @reads_like(then) }
   } by {
     equal_slots_read_alike(self, then)
@@ -158,20 +167,20 @@ pub fn Store.commit(edit self, checkpoint: Checkpoint) fails ClosedCheckpoint {
 // fails, they're rolled back and the failure is passed on, even if that's ClosedCheckpoint. If the
 // action closes an outer checkpoint, and so this one too, the store stays as the action left it,
 // and the call fails with a ClosedCheckpoint of its own.
-pub fn Store.attempt<T: Owned, R: Owned, E>(
+pub fn Store.attempt<T: Owned, K, R: Owned, E>(
   edit self,
   // Unless ClosedCheckpoint is listed here, a caller can't catch it from a nest of attempts.
-  action: fn(edit Store<T>) -> R fails ClosedCheckpoint | E,
+  action: fn(edit Store<T, K>) -> R fails ClosedCheckpoint | E,
 ) -> R fails ClosedCheckpoint | E {
   spec own = (old self).next_checkpoint()
 
   // `action` runs once, on the store as it was. Below, `trial` is the store that it leaves.
   claim run.calls.size == 1 except [action]
-  claim before run<T>(start) {
+  claim before run<T, K>(start) {
     start.reads_like(old self) and start.remembers(own, old self)
   } except [action]
 
-  claim every run<T, R>(trial) returned answer {
+  claim every run<T, K, R>(trial) returned answer {
     if trial.is_open(own) {
       succeeds and identical(result, answer) and @reads_like(trial) and @closed_from(trial, own)
     } else {
@@ -179,7 +188,7 @@ pub fn Store.attempt<T: Owned, R: Owned, E>(
     }
   } except [action]
 
-  claim every run<T>(trial) failed _ {
+  claim every run<T, K>(trial) failed _ {
     if trial.is_open(own) {
       fails and @closed_from(trial, own)
     } else {
@@ -189,7 +198,7 @@ pub fn Store.attempt<T: Owned, R: Owned, E>(
 
   // A failed attempt leaves the store as it was, unless the action closed the attempt's checkpoint
   // or put an unrelated store in this one's place.
-  claim every run<T>(trial) failed _ {
+  claim every run<T, K>(trial) failed _ {
     if trial.remembers(own, old self) { @reads_like(old self) }
   } except [action]
 
@@ -204,9 +213,9 @@ pub fn Store.attempt<T: Owned, R: Owned, E>(
 }
 
 // A claim can't name a closure's calls, so those of `attempt` name this function's.
-fn run<T: Owned, R: Owned, E>(
-  edit store: Store<T>,
-  action: fn(edit Store<T>) -> R fails ClosedCheckpoint | E,
+fn run<T: Owned, K: Key + Owned + Copy, R: Owned, E>(
+  edit store: Store<T, K>,
+  action: fn(edit Store<T, K>) -> R fails ClosedCheckpoint | E,
 ) -> R fails ClosedCheckpoint | E {
   action(edit store)
 }
@@ -263,7 +272,7 @@ pub fn Store.set(edit self, cell: Cell<T>, take value: T) fails StaleHandle {
 // Changes a cell's value in place, which suits a large one. The value is copied the first time
 // that a level saves it. If `change` fails, what it has done stays until a rollback. That goes for
 // a StaleHandle from `change` too, and `has_cell` tells it from this call's own.
-pub fn Store.update<T: Owned + Copy, E>(
+pub fn Store.update<T: Owned + Copy, K, E>(
   edit self,
   cell: Cell<T>,
   change: fn(edit T) fails StaleHandle | E,
@@ -392,7 +401,7 @@ pub fn Store.top(self, stack: Stack<T>) -> read T? fails StaleHandle {
 }
 
 // Returns a copy of all the items, from the bottom to the top.
-pub fn Store.items<T: Owned + Copy>(self, stack: Stack<T>) -> List<T> fails StaleHandle {
+pub fn Store.items<T: Owned + Copy, K>(self, stack: Stack<T>) -> List<T> fails StaleHandle {
   claim never panics
   claim fails == not @has_stack(stack)
   claim if succeeds { result.size == @size(stack) }
@@ -427,7 +436,7 @@ pub fn Store.push(edit self, stack: Stack<T>, take item: T) fails StaleHandle {
 
 // Removes the top item and returns it, or returns none if the stack is empty. The item is copied
 // only if it was pushed before the innermost open checkpoint, which may still need it.
-pub fn Store.pop<T: Owned + Copy>(edit self, stack: Stack<T>) -> T? fails StaleHandle {
+pub fn Store.pop<T: Owned + Copy, K>(edit self, stack: Stack<T>) -> T? fails StaleHandle {
   claim never panics
   claim fails == not (old self).has_stack(stack)
   claim if fails { identical(self, old self) }
@@ -463,20 +472,61 @@ pub fn Store.truncate(edit self, stack: Stack<T>, size: Size) fails StaleHandle 
   proof shortened_slots_read_alike(self, old self, stack)
 }
 
+// Makes an empty table.
+pub fn Store.new_table(edit self) -> Table<T> {
+  table = Table<T> { label: @label, index: @trail.slots.tables.size, id: @new_id() }
+  @trail.add_table(table.id)
+  table
+}
+
+// Whether the table is this store's, and hasn't been removed by a rollback.
+pub fn Store.has_table(self, table: Table<T>) -> Bool {
+  table.label == @label
+    and @trail.slots.tables.get(table.index) is some(slots)
+    and slots.id == table.id
+}
+
+// How many keys the table has.
+pub fn Store.key_count(self, table: Table<T>) -> Size fails StaleHandle {
+  if not @has_table(table) { fail StaleHandle {} }
+  @trail.slots.tables[table.index].entries.size
+}
+
+// Returns a key's value, without copying it, or none if the key is absent.
+pub fn Store.lookup(self, table: Table<T>, key: K) -> read T? fails StaleHandle {
+  from self
+
+  if not @has_table(table) { fail StaleHandle {} }
+  entry = try @trail.slots.tables[table.index].entries.get(key)
+  entry.value
+}
+
+// Adds a key, or replaces its value.
+pub fn Store.put(edit self, table: Table<T>, take key: K, take value: T) fails StaleHandle {
+  if not @has_table(table) { fail StaleHandle {} }
+  @trail.put(table.index, key, value)
+}
+
 // The claims are written in terms of these definitions, which are never compiled.
 
 // The slot that a handle refers to.
-internal spec fn Cell.place(self) -> Place { :cell(@index) }
-internal spec fn Counter.place(self) -> Place { :counter(@index) }
-internal spec fn Stack.owns(self, place: Place) -> Bool { place.is_in_stack(@index, 0) }
-internal spec fn Stack.place(self, position: Size) -> Place { :item(@index, position) }
+internal spec fn Cell.place<T, K: Key + Owned + Copy>(self) -> Place<K> { :cell(@index) }
+internal spec fn Counter.place<K: Key + Owned + Copy>(self) -> Place<K> { :counter(@index) }
+
+internal spec fn Stack.owns<T, K: Key + Owned + Copy>(self, place: Place<K>) -> Bool {
+  place.is_in_stack(@index, 0)
+}
+
+internal spec fn Stack.place<T, K: Key + Owned + Copy>(self, position: Size) -> Place<K> {
+  :item(@index, position)
+}
 
 // The checkpoint at this depth, or one inside it, is keeping an old value of this slot.
-internal spec fn Store.has_saved(self, place: Place, depth: Int) -> Bool {
+internal spec fn Store.has_saved(self, place: Place<K>, depth: Int) -> Bool {
   @trail.has_saved(place, depth)
 }
 
-internal spec fn Store.gains_no_save(self, before: Store<T>, place: Place) -> Bool {
+internal spec fn Store.gains_no_save(self, before: Store<T, K>, place: Place<K>) -> Bool {
   @trail.gains_no_save(before.trail, place)
 }
 
@@ -494,19 +544,19 @@ internal spec fn Store.next_checkpoint(self) -> Checkpoint {
 internal spec fn Checkpoint.level(self) -> Int { @index }
 
 // No handle can tell the two stores apart.
-pub spec fn Store.reads_like(self, other: Store<T>) -> Bool {
+pub spec fn Store.reads_like(self, other: Store<T, K>) -> Bool {
   @same_cells(other) and @same_counters(other) and @same_stacks(other)
 }
 
 // The checkpoint is open, and was set when the store held what `then` holds.
-pub spec fn Store.remembers(self, checkpoint: Checkpoint, then: Store<T>) -> Bool {
+pub spec fn Store.remembers(self, checkpoint: Checkpoint, then: Store<T, K>) -> Bool {
   @is_open(checkpoint)
     and @label == then.label
     and identical(@trail.levels[checkpoint.index].snapshot, then.trail.slots)
 }
 
 // A checkpoint stands for the same contents for as long as it's open.
-pub spec fn Store.keeps_snapshots(self, before: Store<T>) -> Bool {
+pub spec fn Store.keeps_snapshots(self, before: Store<T, K>) -> Bool {
   every depth in 0..min(@depth(), before.depth()) {
     identical(@trail.levels[depth], before.trail.levels[depth])
   }
@@ -514,7 +564,7 @@ pub spec fn Store.keeps_snapshots(self, before: Store<T>) -> Bool {
 
 // This store can have come from `before` by any number of calls. A checkpoint that was open then
 // and still is stands for the same contents, and so do all those around it.
-pub spec fn Store.follows(self, before: Store<T>) -> Bool {
+pub spec fn Store.follows(self, before: Store<T, K>) -> Bool {
   @revives_nothing(before) and every depth, level in @trail.levels {
     if before.has_given(level.id) {
       depth < before.depth() and every outer in 0..depth + 1 {
@@ -525,7 +575,7 @@ pub spec fn Store.follows(self, before: Store<T>) -> Bool {
 }
 
 // The checkpoint and those inside it have been closed, and those around it are still open.
-spec fn Store.closed_from(self, before: Store<T>, checkpoint: Checkpoint) -> Bool {
+spec fn Store.closed_from(self, before: Store<T, K>, checkpoint: Checkpoint) -> Bool {
   @depth() == checkpoint.index and every other: Checkpoint {
     @is_open(other) == (before.is_open(other) and other.index < checkpoint.index)
   }
@@ -542,7 +592,7 @@ spec fn Store.has_only_given_ids(self) -> Bool {
 }
 
 // A closed checkpoint stays closed, and a stale handle stays stale, as does another store's.
-pub spec fn Store.revives_nothing(self, before: Store<T>) -> Bool {
+pub spec fn Store.revives_nothing(self, before: Store<T, K>) -> Bool {
   @label == before.label
     and before.next_id <= @next_id
     and (every checkpoint: Checkpoint {
@@ -576,58 +626,58 @@ spec fn Store.found_item(self, stack: Stack<T>, position: Size) -> T? {
   @item(stack, position) catch _ { return none }
 }
 
-spec fn Store.same_cell(self, other: Store<T>, cell: Cell<T>) -> Bool {
+spec fn Store.same_cell(self, other: Store<T, K>, cell: Cell<T>) -> Bool {
   identical(@found_value(cell), other.found_value(cell))
 }
 
-spec fn Store.same_counter(self, other: Store<T>, counter: Counter) -> Bool {
+spec fn Store.same_counter(self, other: Store<T, K>, counter: Counter) -> Bool {
   @found_count(counter) == other.found_count(counter)
 }
 
-spec fn Store.same_stack(self, other: Store<T>, stack: Stack<T>) -> Bool {
+spec fn Store.same_stack(self, other: Store<T, K>, stack: Stack<T>) -> Bool {
   @found_size(stack) == other.found_size(stack) and @same_bottom(other, stack)
 }
 
 // The stack has the same items in both stores, as far up as the shorter one goes.
-spec fn Store.same_bottom(self, other: Store<T>, stack: Stack<T>) -> Bool {
+spec fn Store.same_bottom(self, other: Store<T, K>, stack: Stack<T>) -> Bool {
   every position in 0..min(@found_size(stack) else 0, other.found_size(stack) else 0) {
     identical(@found_item(stack, position), other.found_item(stack, position))
   }
 }
 
-spec fn Store.same_cells(self, other: Store<T>) -> Bool {
+spec fn Store.same_cells(self, other: Store<T, K>) -> Bool {
   every cell: Cell<T> { @same_cell(other, cell) }
 }
 
-spec fn Store.same_counters(self, other: Store<T>) -> Bool {
+spec fn Store.same_counters(self, other: Store<T, K>) -> Bool {
   every counter: Counter { @same_counter(other, counter) }
 }
 
-spec fn Store.same_stacks(self, other: Store<T>) -> Bool {
+spec fn Store.same_stacks(self, other: Store<T, K>) -> Bool {
   every stack: Stack<T> { @same_stack(other, stack) }
 }
 
-spec fn Store.only_cell_changed(self, before: Store<T>, cell: Cell<T>) -> Bool {
+spec fn Store.only_cell_changed(self, before: Store<T, K>, cell: Cell<T>) -> Bool {
   @has_cell(cell) == before.has_cell(cell)
     and (every other: Cell<T> { other == cell or @same_cell(before, other) })
     and @same_counters(before)
     and @same_stacks(before)
 }
 
-spec fn Store.only_counter_changed(self, before: Store<T>, counter: Counter) -> Bool {
+spec fn Store.only_counter_changed(self, before: Store<T, K>, counter: Counter) -> Bool {
   (every other: Counter { other == counter or @same_counter(before, other) })
     and @same_cells(before)
     and @same_stacks(before)
 }
 
-spec fn Store.only_top_changed(self, before: Store<T>, stack: Stack<T>) -> Bool {
+spec fn Store.only_top_changed(self, before: Store<T, K>, stack: Stack<T>) -> Bool {
   @same_bottom(before, stack)
     and (every other: Stack<T> { other == stack or @same_stack(before, other) })
     and @same_cells(before)
     and @same_counters(before)
 }
 
-proof fn equal_slots_read_alike<T: Owned>(a: Store<T>, b: Store<T>) {
+proof fn equal_slots_read_alike<T: Owned, K: Key + Owned + Copy>(a: Store<T, K>, b: Store<T, K>) {
   require a.label == b.label and a.trail.slots.equals(b.trail.slots)
   claim a.reads_like(b)
 
@@ -657,7 +707,11 @@ proof fn equal_slots_read_alike<T: Owned>(a: Store<T>, b: Store<T>) {
   }
 }
 
-proof fn shortened_slots_read_alike<T: Owned>(now: Store<T>, before: Store<T>, stack: Stack<T>) {
+proof fn shortened_slots_read_alike<T: Owned, K: Key + Owned + Copy>(
+  now: Store<T, K>,
+  before: Store<T, K>,
+  stack: Stack<T>,
+) {
   require now.label == before.label
   require before.has_stack(stack) and now.trail.slots.has_ids_of(before.trail.slots)
   require now.trail.slots.differs_only_from(before.trail.slots, stack.index, now.size(stack))
@@ -677,7 +731,7 @@ proof fn shortened_slots_read_alike<T: Owned>(now: Store<T>, before: Store<T>, s
     prove every position in 0..(now.found_size(other) else 0) {
       identical(now.found_item(other, position), before.found_item(other, position))
     } by {
-      place = Place.item(other.index, position)
+      place = Place<K>.item(other.index, position)
       prove identical(a.content(place), b.content(place))
     }
   }

@@ -141,7 +141,7 @@ pub fn never_made_twice(edit store: Store<Text>, kind: Kind, calls: [Call]) -> (
 // A checkpoint keeps no old value of anything that the calls since then didn't write to, whatever
 // they've committed or rolled back.
 pub fn saves_only_what_is_written(edit store: Store<Text>, calls: [Call]) {
-  claim every place: Place {
+  claim every place: Place<Text> {
     if store.has_saved(place, (old store).depth()) { calls.any(call => call.writes(place)) }
   }
 
@@ -210,7 +210,7 @@ inline fn attempt_all(edit store: Store<Text>, calls: [Call], ending: Ending) {
 
 fn make_all(edit store: Store<Text>, calls: [Call]) {
   claim store.follows(old store)
-  claim every place: Place {
+  claim every place: Place<Text> {
     calls.any(call => call.writes(place)) or store.gains_no_save(old store, place)
   }
 
@@ -225,7 +225,7 @@ fn make_all(edit store: Store<Text>, calls: [Call]) {
 
 fn make(edit store: Store<Text>, call: Call) {
   claim store.follows(old store)
-  claim every place: Place { call.writes(place) or store.gains_no_save(old store, place) }
+  claim every place: Place<Text> { call.writes(place) or store.gains_no_save(old store, place) }
   claim every open: Checkpoint {
     if (old store).is_open(open) { store.is_open(open) or call.closes(open) }
   }
@@ -279,10 +279,10 @@ fn end(ending: Ending) {
 }
 
 // Whether the call is a write to the cell, counter or stack that this slot belongs to.
-spec fn Call.writes(self, place: Place) -> Bool {
+spec fn Call.writes(self, place: Place<Text>) -> Bool {
   match self {
-    :set(cell, _) | :update(cell, _, _) => place == cell.place()
-    :set_count(counter, _) | :add(counter, _) => place == counter.place()
+    :set(cell, _) | :update(cell, _, _) => place == cell.place<Text>()
+    :set_count(counter, _) | :add(counter, _) => place == counter.place<Text>()
     :push(stack, _) | :pop(stack) | :truncate(stack, _) => stack.owns(place)
     :attempt(calls, _) => calls.any(call => call.writes(place))
     :checkpoint | :commit(_) | :rollback(_) | :new_cell(_) | :new_counter(_) | :new_stack => false

@@ -1,8 +1,8 @@
 // The store's current values. Each is in a slot, which also has room to note where on the trail it
 // was last saved. This module works with positions, and leaves it to the store to check handles.
 
-// Stands for a position on the trail, where there's no save to point to. It's before every level.
-pub const unsaved = -1
+import hint
+import ./tables { Entry, TableSlots, unsaved }
 
 pub data Slot<V: Owned> { id: Int, value: V, saved_at: Int = unsaved }
 
@@ -13,69 +13,135 @@ pub data ItemSlot<T: Owned> { item: T? = none, saved_at: Int = unsaved }
 // The first `size` slots have items. The others are kept, since saves may refer to them.
 pub data StackSlots<T: Owned> { id: Int, size: Size = 0, slots: List<ItemSlot<T>> = [] }
 
-pub data Slots<T: Owned> {
+pub data Slots<T: Owned, K: Key + Owned + Copy> {
   cells: List<Slot<T>> = [],
   counters: List<Slot<Int>> = [],
   stacks: List<StackSlots<T>> = [],
+  tables: List<TableSlots<T, K>> = [],
 }
 
 // Says which slot is meant. An item has its stack's index, and then its position in that stack.
-pub type Place = cell(Size) | counter(Size) | item(Size, Size)
+// An entry has its table's index, and then its key.
+pub type Place<K: Key + Owned + Copy> =
+  | cell(Size)
+  | counter(Size)
+  | item(Size, Size)
+  | entry(Size, K)
 
 // A place, and a value for the slot that's there.
-pub type Content<T: Owned> = cell(Size, T) | counter(Size, Int) | item(Size, Size, T?)
+pub type Content<T: Owned, K: Key + Owned + Copy> =
+  | cell(Size, T)
+  | counter(Size, Int)
+  | item(Size, Size, T?)
+  | entry(Box<TableKey<K>>, Entry<T>?)
 
-pub inline fn Content.place(self) -> Place {
+// A Content keeps this in a box, so that saves are no larger in a program that has no tables.
+pub data TableKey<K: Key + Owned + Copy> { index: Size, key: K }
+
+pub fn entry_content<T: Owned, K: Key + Owned + Copy>(
+  index: Size,
+  take key: K,
+  take entry: Entry<T>?,
+) -> Content<T, K> {
+  :entry(Box.of(TableKey<K> { index, key }), entry)
+}
+
+pub spec fn Content.place(self) -> Place<K> {
   match self {
     :cell(index, _) => :cell(index)
     :counter(index, _) => :counter(index)
     :item(index, position, _) => :item(index, position)
+    :entry(slot, _) => :entry(slot.index, slot.key)
   }
 }
 
-pub inline fn Slots.saved_at(self, place: Place) -> Int {
-  match place {
-    :cell(index) => @cells[index].saved_at
-    :counter(index) => @counters[index].saved_at
-    :item(index, position) => @stacks[index].slots[position].saved_at
+// Where the slot that this content is for was last saved.
+pub inline fn Slots.saved_at(self, content: Content<T, K>) -> Int {
+  match content {
+    :cell(index, _) => @cells[index].saved_at
+    :counter(index, _) => @counters[index].saved_at
+    :item(index, position, _) => @stacks[index].slots[position].saved_at
+    :entry(slot, _) => @tables[slot.index].saved_at(slot.key)
   }
 }
 
-pub inline fn Slots.set_saved_at(edit self, place: Place, at: Int) {
+pub inline fn Slots.set_saved_at(edit self, content: Content<T, K>, at: Int) {
+  spec place = content.place()
+
   claim @has_shape_of(old self) and @last_save(place) == at
-  claim every other: Place {
+  claim every other: Place<K> {
     other == place or @last_save(other) == (old self).last_save(other)
   }
 
-  claim every other: Place { identical(@content(other), (old self).content(other)) }
+  claim every other: Place<K> { identical(@content(other), (old self).content(other)) }
   claim if (old self).is_counted() { @is_counted() }
 
-  match place {
-    :cell(index) => @cells[index].saved_at = at
-    :counter(index) => @counters[index].saved_at = at
-    :item(index, position) => @stacks[index].slots[position].saved_at = at
+  match content {
+    :cell(index, _) => @cells[index].saved_at = at
+    :counter(index, _) => @counters[index].saved_at = at
+    :item(index, position, _) => @stacks[index].slots[position].saved_at = at
+    :entry(slot, _) => @tables[slot.index].set_saved_at(slot.key, at)
   }
 }
 
 // Puts a value in its slot, and returns what was there.
-pub inline fn Slots.exchange(edit self, take content: Content<T>) -> Content<T> {
+pub inline fn Slots.exchange(edit self, take content: Content<T, K>) -> Content<T, K> {
   spec place = (old content).place()
 
   claim @has_shape_of(old self) and result.place() == place
   claim identical(some(result), (old self).content(place))
   claim identical(@content(place), some(old content))
-  claim every other: Place {
+  claim every other: Place<K> {
     other == place or identical(@content(other), (old self).content(other))
   }
 
-  claim every other: Place { @last_save(other) == (old self).last_save(other) }
+  claim every other: Place<K> { @last_save(other) == (old self).last_save(other) }
   claim if (old self).is_counted() { @is_counted() }
 
   match take content {
     :cell(index, value) => :cell(index, replace(edit @cells[index].value, value))
     :counter(index, value) => :counter(index, replace(edit @counters[index].value, value))
     :item(index, position, item) => :item(index, position, @stacks[index].exchange(position, item))
+    :entry(slot, entry) => {
+      replaced = @tables[slot.index].exchange(slot.key, entry)
+      :entry(slot, replaced)
+    }
   }
+}
+
+// Puts a saved value back in its slot, which was last saved at `at` before that.
+pub inline fn Slots.restore(edit self, take content: Content<T, K>, at: Int) {
+  spec place = (old content).place()
+
+  claim @has_shape_of(old self)
+  claim identical(@content(place), some(old content)) and @last_save(place) == at
+  claim every other: Place<K> {
+    other == place or identical(@content(other), (old self).content(other))
+  }
+
+  claim every other: Place<K> {
+    other == place or @last_save(other) == (old self).last_save(other)
+  }
+
+  claim if (old self).is_counted() { @is_counted() }
+
+  @set_saved_at(content, at)
+  match take content {
+    :cell(index, value) => @cells[index].value = value
+    :counter(index, value) => @counters[index].value = value
+    :item(index, position, item) => _ = @stacks[index].exchange(position, item)
+    :entry(slot, entry) => restore_entry(edit @tables, slot, entry)
+  }
+}
+
+// This is kept out of line, where it doesn't slow the rollbacks of a program that has no tables.
+fn restore_entry<T: Owned, K: Key + Owned + Copy>(
+  edit all: List<TableSlots<T, K>>,
+  take slot: Box<TableKey<K>>,
+  take entry: Entry<T>?,
+) {
+  hint.no_inline()
+  _ = all[slot.index].exchange(slot.key, entry)
 }
 
 // The size is kept as the number of full slots. That way it needs no save of its own, and comes
@@ -89,36 +155,39 @@ pub fn StackSlots.exchange(edit self, position: Size, take item: T?) -> T? {
 
 // The claims are written in terms of these definitions, which are never compiled.
 
-// Whether the cell, counter or stack that a place belongs to exists.
-pub spec fn Slots.covers(self, place: Place) -> Bool {
+// Whether the cell, counter, stack or table that a place belongs to exists.
+pub spec fn Slots.covers(self, place: Place<K>) -> Bool {
   match place {
     :cell(index) => index < @cells.size
     :counter(index) => index < @counters.size
     :item(index, _) => index < @stacks.size
+    :entry(index, _) => index < @tables.size
   }
 }
 
 // Whether there's a slot at this place.
-pub spec fn Slots.has(self, place: Place) -> Bool {
+pub spec fn Slots.has(self, place: Place<K>) -> Bool {
   @covers(place) and if place is :item(index, position) { position < @stacks[index].slots.size }
 }
 
-pub spec fn Slots.last_save(self, place: Place) -> Int {
+pub spec fn Slots.last_save(self, place: Place<K>) -> Int {
   if not @has(place) { return unsaved }
   match place {
     :cell(index) => @cells[index].saved_at
     :counter(index) => @counters[index].saved_at
     :item(index, position) => @stacks[index].slots[position].saved_at
+    :entry(index, key) => @tables[index].saves.get(key) else unsaved
   }
 }
 
 // What's at a place. A position that a stack has never reached counts as an empty slot.
-pub spec fn Slots.content(self, place: Place) -> Content<T>? {
+pub spec fn Slots.content(self, place: Place<K>) -> Content<T, K>? {
   if not @covers(place) { return none }
   match place {
     :cell(index) => :cell(index, @cells[index].value)
     :counter(index) => :counter(index, @counters[index].value)
     :item(index, position) => :item(index, position, @stacks[index].item_at(position))
+    :entry(index, key) => :entry(Box.of(TableKey { index, key }), @tables[index].entries.get(key))
   }
 }
 
@@ -127,24 +196,27 @@ pub spec fn StackSlots.item_at(self, position: Size) -> T? {
 }
 
 // Everything that `older` has is still here, with the same id.
-pub spec fn Slots.extends(self, older: Slots<T>) -> Bool {
+pub spec fn Slots.extends(self, older: Slots<T, K>) -> Bool {
   older.cells.size <= @cells.size
     and older.counters.size <= @counters.size
     and older.stacks.size <= @stacks.size
+    and older.tables.size <= @tables.size
     and (every i, cell in older.cells { @cells[i].id == cell.id })
     and (every i, counter in older.counters { @counters[i].id == counter.id })
     and (every i, stack in older.stacks { @stacks[i].id == stack.id })
+    and (every i, table in older.tables { @tables[i].id == table.id })
 }
 
-// The two have the same cells, counters and stacks, whatever those hold.
-pub spec fn Slots.has_ids_of(self, other: Slots<T>) -> Bool {
+// The two have the same cells, counters, stacks and tables, whatever those hold.
+pub spec fn Slots.has_ids_of(self, other: Slots<T, K>) -> Bool {
   @cells.size == other.cells.size
     and @counters.size == other.counters.size
     and @stacks.size == other.stacks.size
+    and @tables.size == other.tables.size
     and @extends(other)
 }
 
-pub spec fn Slots.has_shape_of(self, other: Slots<T>) -> Bool {
+pub spec fn Slots.has_shape_of(self, other: Slots<T, K>) -> Bool {
   @has_ids_of(other)
     and every i, stack in other.stacks { @stacks[i].slots.size == stack.slots.size }
 }
@@ -169,15 +241,15 @@ pub spec fn Slots.is_packed(self) -> Bool {
 }
 
 // A user can't tell the two apart.
-pub spec fn Slots.equals(self, other: Slots<T>) -> Bool {
+pub spec fn Slots.equals(self, other: Slots<T, K>) -> Bool {
   @has_ids_of(other)
-    and (every place: Place { identical(@content(place), other.content(place)) })
+    and (every place: Place<K> { identical(@content(place), other.content(place)) })
     and (every i, stack in other.stacks { @stacks[i].size == stack.size })
 }
 
 // The two are the same, except in the stack at `index`, from the position `start` up.
-pub spec fn Slots.differs_only_from(self, other: Slots<T>, index: Int, start: Int) -> Bool {
-  (every place: Place {
+pub spec fn Slots.differs_only_from(self, other: Slots<T, K>, index: Int, start: Int) -> Bool {
+  (every place: Place<K> {
     place.is_in_stack(index, start) or identical(@content(place), other.content(place))
   }) and every i, stack in other.stacks { i == index or @stacks.get(i)?.size == stack.size }
 }
@@ -188,9 +260,12 @@ pub spec fn Place.is_in_stack(self, index: Int, start: Int) -> Bool {
 }
 
 // Once a rollback has restored every item, each stack has its old size again, and no gaps.
-pub proof fn sizes_follow_items<T: Owned>(now: Slots<T>, before: Slots<T>) {
+pub proof fn sizes_follow_items<T: Owned, K: Key + Owned + Copy>(
+  now: Slots<T, K>,
+  before: Slots<T, K>,
+) {
   require now.has_ids_of(before) and now.is_counted() and before.is_packed()
-  require every place: Place { identical(now.content(place), before.content(place)) }
+  require every place: Place<K> { identical(now.content(place), before.content(place)) }
   claim now.is_packed() and now.equals(before)
 
   prove every index, stack in now.stacks {

@@ -4,30 +4,32 @@
 // trail it was last saved, so one comparison shows whether the innermost level has saved it yet.
 // A level has at most one save for each slot, so the order of its saves doesn't matter.
 
-import ./slots { Content, ItemSlot, Place, Slot, Slots, StackSlots, unsaved }
+import ./slots { Content, ItemSlot, Place, Slot, Slots, StackSlots }
+import ./tables { Entry, TableSlots, unsaved }
 
 // `previous` is where the same slot was saved before, which is in an outer level.
-pub data Save<T: Owned> { content: Content<T>, previous: Int }
+pub data Save<T: Owned, K: Key + Owned + Copy> { content: Content<T, K>, previous: Int }
 
 // A level's saves run from `start` to the next level's start. It also knows how many of each
 // thing there were when it opened, so that it can remove the newer ones.
-pub data Level<T: Owned> {
+pub data Level<T: Owned, K: Key + Owned + Copy> {
   id: Int,
   start: Size,
   cell_count: Size,
   counter_count: Size,
   stack_count: Size,
+  table_count: Size,
   // The copy that a rollback has to match. It's only there for the proofs, and is never made.
-  snapshot: ProofOnly<Slots<T>>,
+  snapshot: ProofOnly<Slots<T, K>>,
 }
 
-pub type Trail<T: Owned> {
-  pub readonly slots: Slots<T>,
-  pub readonly saves: List<Save<T>>,
-  pub readonly levels: List<Level<T>>,
+pub type Trail<T: Owned, K: Key + Owned + Copy> {
+  pub readonly slots: Slots<T, K>,
+  pub readonly saves: List<Save<T, K>>,
+  pub readonly levels: List<Level<T, K>>,
 }
 
-pub fn Trail.new() -> Trail<T> {
+pub fn Trail.new() -> Trail<T, K> {
   claim result.is_valid()
 
   Trail { slots: Slots {}, saves: [], levels: [] }
@@ -54,6 +56,13 @@ pub fn Trail.add_stack(edit self, id: Int) {
   @slots.stacks.push(StackSlots { id })
 }
 
+pub fn Trail.add_table(edit self, id: Int) {
+  proved require @is_valid()
+  claim @is_valid()
+
+  @slots.tables.push(TableSlots { id })
+}
+
 pub fn Trail.set_cell(edit self, index: Size, take value: T) {
   proved require @is_valid()
   claim @is_valid() and @saves_just(old self, :cell(index))
@@ -61,7 +70,7 @@ pub fn Trail.set_cell(edit self, index: Size, take value: T) {
   @write(:cell(index, value))
 }
 
-pub fn Trail.update_cell<T: Owned + Copy, E>(edit self, index: Size, change: fn(edit T) fails E)
+pub fn Trail.update_cell<T: Owned + Copy, K, E>(edit self, index: Size, change: fn(edit T) fails E)
     fails E {
   proved require @is_valid()
   claim @is_valid() and @saves_just(old self, :cell(index))
@@ -111,7 +120,7 @@ fn Trail.drop_top(edit self, index: Size) {
   @write(:item(index, @slots.stacks[index].size - 1, none))
 }
 
-pub fn Trail.pop<T: Owned + Copy>(edit self, index: Size) -> T? {
+pub fn Trail.pop<T: Owned + Copy, K>(edit self, index: Size) -> T? {
   proved require @is_valid() and index < @slots.stacks.size and @slots.stacks[index].size > 0
   claim @is_valid() and @saves_just(old self, :item(index, @slots.stacks[index].size))
 
@@ -125,24 +134,30 @@ pub fn Trail.pop<T: Owned + Copy>(edit self, index: Size) -> T? {
   item
 }
 
+pub fn Trail.put(edit self, index: Size, take key: K, take value: T) {
+  proved require @is_valid()
+  claim @is_valid()
+
+  @write(slots.entry_content<T, K>(index, key, Entry { value }))
+}
+
 // Changes a slot, and moves its old value to the trail unless the innermost level has it already.
 // It's inlined so that each caller gets just the code for its own kind of slot.
-inline fn Trail.write(edit self, take content: Content<T>) {
+inline fn Trail.write(edit self, take content: Content<T, K>) {
   spec place_written = (old content).place()
 
   proved require @is_sound() and @saves_once()
   claim @is_sound() and @saves_once() and @saves_just(old self, place_written)
   claim identical(@levels, old @levels) and @slots.has_shape_of(old @slots)
   claim identical(@slots.content(place_written), some(old content))
-  claim every other: Place {
+  claim every other: Place<K> {
     other == place_written or identical(@slots.content(other), (old @slots).content(other))
   }
 
-  place = content.place()
-  previous = @slots.saved_at(place)
+  previous = @slots.saved_at(content)
   replaced = @slots.exchange(content)
   if @needs_save(previous) {
-    @slots.set_saved_at(place, @saves.size)
+    @slots.set_saved_at(replaced, @saves.size)
     @saves.push(Save { content: replaced, previous })
   }
 }
@@ -162,6 +177,7 @@ pub fn Trail.open_level(edit self, id: Int) {
     cell_count: @slots.cells.size,
     counter_count: @slots.counters.size,
     stack_count: @slots.stacks.size,
+    table_count: @slots.tables.size,
     snapshot: proof_only(@slots),
   })
 }
@@ -185,6 +201,7 @@ pub fn Trail.undo_level(edit self) {
   @slots.cells.truncate(level.cell_count)
   @slots.counters.truncate(level.counter_count)
   @slots.stacks.truncate(level.stack_count)
+  @slots.tables.truncate(level.table_count)
   proof slots.sizes_follow_items(@slots, level.snapshot)
   _ = @levels.pop()
 }
@@ -195,8 +212,7 @@ fn Trail.undo_save(edit self) {
   claim identical(@levels, old @levels) and identical(@saves, (old @saves)[..old @saves.size - 1])
 
   save = @saves.pop() else panic("the level has a save left")
-  @slots.set_saved_at(save.content.place(), save.previous)
-  _ = @slots.exchange(take save.content)
+  @slots.restore(take save.content, save.previous)
 }
 
 // Closes the innermost level, and hands its saves to the level around it. Where both have saved a
@@ -234,7 +250,7 @@ pub fn Trail.merge_level(edit self) {
         not outer.start <= @saves[later].previous < at
       }
 
-      latest = @slots.saved_at(@saves[at].content.place())
+      latest = @slots.saved_at(@saves[at].content)
       if latest >= inner.start { @discard(latest) }
     }
   }
@@ -253,8 +269,8 @@ fn Trail.discard(edit self, at: Size) {
   }
 
   save = @saves.swap_remove(at)
-  @slots.set_saved_at(save.content.place(), save.previous)
-  if at < @saves.size { @slots.set_saved_at(@saves[at].content.place(), at) }
+  @slots.set_saved_at(save.content, save.previous)
+  if at < @saves.size { @slots.set_saved_at(@saves[at].content, at) }
 }
 
 // The claims are written in terms of these definitions, which are never compiled.
@@ -277,7 +293,7 @@ spec fn Trail.is_sound(self) -> Bool {
 
 // Each slot heads a chain of all its saves, from the newest to the oldest.
 spec fn Trail.is_linked(self) -> Bool {
-  (every place: Place { @leads_to(@slots.last_save(place), place) })
+  (every place: Place<K> { @leads_to(@slots.last_save(place), place) })
     and (every at, save in @saves {
       @slots.has(save.content.place())
         and save.previous < at <= @slots.last_save(save.content.place())
@@ -293,21 +309,22 @@ spec fn Trail.is_linked(self) -> Bool {
 }
 
 // A link is either empty or the position of a save of this place.
-spec fn Trail.leads_to(self, link: Int, place: Place) -> Bool {
+spec fn Trail.leads_to(self, link: Int, place: Place<K>) -> Bool {
   link == unsaved or (0 <= link < @saves.size and @saves[link].content.place() == place)
 }
 
 // What a slot held when the level opened is in its first save since then, or else is still there.
-spec fn Trail.can_restore(self, level: Level<T>) -> Bool {
+spec fn Trail.can_restore(self, level: Level<T, K>) -> Bool {
   level.start <= @saves.size
     and level.cell_count == level.snapshot.cells.size
     and level.counter_count == level.snapshot.counters.size
     and level.stack_count == level.snapshot.stacks.size
+    and level.table_count == level.snapshot.tables.size
     and @slots.extends(level.snapshot)
     and level.snapshot.is_packed()
     and level.snapshot.is_counted()
     and (every at in 0..level.start { level.snapshot.covers(@saves[at].content.place()) })
-    and (every place: Place {
+    and (every place: Place<K> {
       if level.snapshot.covers(place) and @slots.last_save(place) < level.start {
         identical(@slots.content(place), level.snapshot.content(place))
       }
@@ -334,7 +351,7 @@ pub spec fn Trail.level_start(self, depth: Int) -> Int {
 }
 
 // The innermost level of `before` has been closed, and some of its saves have been dropped.
-spec fn Trail.is_merging(self, before: Trail<T>) -> Bool {
+spec fn Trail.is_merging(self, before: Trail<T, K>) -> Bool {
   start = before.level_start(@levels.size)
   @is_sound()
     and before.levels.size == @levels.size + 1
@@ -350,51 +367,55 @@ spec fn Trail.is_merging(self, before: Trail<T>) -> Bool {
 }
 
 // The level at this depth, or one inside it, has a save of this place.
-pub spec fn Trail.has_saved(self, place: Place, depth: Int) -> Bool {
+pub spec fn Trail.has_saved(self, place: Place<K>, depth: Int) -> Bool {
   0 <= depth < @levels.size and @slots.last_save(place) >= @levels[depth].start
 }
 
 // The place has been written, so the innermost level has a save of it. That's the only save that's
 // new, and only if the level had none before. With no level open, nothing is saved.
-pub spec fn Trail.saves_just(self, before: Trail<T>, place: Place) -> Bool {
+pub spec fn Trail.saves_just(self, before: Trail<T, K>, place: Place<K>) -> Bool {
   innermost = @levels.size - 1
   is_new = innermost >= 0 and not before.has_saved(place, innermost)
   @saves.size == before.saves.size + Int(is_new)
     and (innermost < 0 or @has_saved(place, innermost))
-    and every other: Place {
+    and every other: Place<K> {
       other == place or @slots.last_save(other) == before.slots.last_save(other)
     }
 }
 
 // A stack has been shortened. The only new saves are of the items that it lost, one each at most.
-pub spec fn Trail.saves_just_removed(self, before: Trail<T>, index: Int) -> Bool {
+pub spec fn Trail.saves_just_removed(self, before: Trail<T, K>, index: Int) -> Bool {
   size = @slots.stacks.get(index)?.size else 0
   size_before = before.slots.stacks.get(index)?.size else 0
   before.saves.size <= @saves.size <= before.saves.size + size_before - size
-    and every place: Place {
+    and every place: Place<K> {
       (place.is_in_stack(index, size) and not place.is_in_stack(index, size_before))
         or @slots.last_save(place) == before.slots.last_save(place)
     }
 }
 
-pub spec fn Trail.saves_nothing(self, before: Trail<T>) -> Bool {
+pub spec fn Trail.saves_nothing(self, before: Trail<T, K>) -> Bool {
   @saves.size == before.saves.size
-    and every place: Place { @slots.last_save(place) == before.slots.last_save(place) }
+    and every place: Place<K> { @slots.last_save(place) == before.slots.last_save(place) }
 }
 
 // Each level that has a save of this place, itself or in a level inside it, had one before.
-pub spec fn Trail.gains_no_save(self, before: Trail<T>, place: Place) -> Bool {
+pub spec fn Trail.gains_no_save(self, before: Trail<T, K>, place: Place<K>) -> Bool {
   every depth in 0..@levels.size {
     if @has_saved(place, depth) { before.has_saved(place, depth) }
   }
 }
 
-pub spec fn Trail.gains_no_saves(self, before: Trail<T>) -> Bool {
-  every place: Place { @gains_no_save(before, place) }
+pub spec fn Trail.gains_no_saves(self, before: Trail<T, K>) -> Bool {
+  every place: Place<K> { @gains_no_save(before, place) }
 }
 
 // `has_saved` goes by a slot's own note of where it was saved. That agrees with the trail.
-pub proof fn has_saved_means_on_trail<T: Owned>(trail: Trail<T>, place: Place, depth: Size) {
+pub proof fn has_saved_means_on_trail<T: Owned, K: Key + Owned + Copy>(
+  trail: Trail<T, K>,
+  place: Place<K>,
+  depth: Size,
+) {
   require trail.is_valid() and depth < trail.levels.size
   claim trail.has_saved(place, depth) == any at in trail.levels[depth].start..trail.saves.size {
     trail.saves[at].content.place() == place
@@ -402,8 +423,8 @@ pub proof fn has_saved_means_on_trail<T: Owned>(trail: Trail<T>, place: Place, d
 }
 
 // No level has two saves of the same slot, so a rollback restores each slot at most once per level.
-pub proof fn no_level_saves_a_slot_twice<T: Owned>(
-  trail: Trail<T>,
+pub proof fn no_level_saves_a_slot_twice<T: Owned, K: Key + Owned + Copy>(
+  trail: Trail<T, K>,
   depth: Size,
   first: Size,
   second: Size,
