@@ -501,7 +501,13 @@ pub fn Store.lookup(self, table: Table<T>, key: K) -> read T? fails StaleHandle 
   entry.value
 }
 
-// Adds a key, or replaces its value.
+// Returns a copy of the keys, in the order in which they were added.
+pub fn Store.keys(self, table: Table<T>) -> List<K> fails StaleHandle {
+  if not @has_table(table) { fail StaleHandle {} }
+  @trail.slots.tables[table.index].keys()
+}
+
+// Adds a key after the others, or replaces its value and leaves it in its place.
 pub fn Store.put(edit self, table: Table<T>, take key: K, take value: T) fails StaleHandle {
   if not @has_table(table) { fail StaleHandle {} }
   @trail.put(table.index, key, value)

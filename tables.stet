@@ -3,7 +3,9 @@
 // Stands for a position on the trail, where there's no save to point to. It's before every level.
 pub const unsaved = -1
 
-pub data Entry<T: Owned> { value: T }
+// A key that was added later has a higher rank. The rank is saved with the value, so a rollback
+// restores a table's order without looking at its other keys.
+pub data Entry<T: Owned> { rank: Int, value: T }
 
 // Every possible key is a slot, which is empty unless the table holds that key. A key takes up room
 // only while it has an entry or a save.
@@ -11,6 +13,7 @@ pub data TableSlots<T: Owned, K: Key + Owned + Copy> {
   id: Int,
   entries: Map<K, Entry<T>> = Map(),
   saves: Map<K, Int> = Map(),
+  next_rank: Int = 0,
 }
 
 pub fn TableSlots.saved_at(self, key: K) -> Int { @saves.get(key) else unsaved }
@@ -25,4 +28,21 @@ pub fn TableSlots.exchange(edit self, key: K, take entry: Entry<T>?) -> Entry<T>
   if edit @entries.get(key) is some(held) { return replace(edit held, filled) }
   @entries[key] = filled
   none
+}
+
+// The rank that a key has, or else a new one that puts it last.
+pub fn TableSlots.rank_for(edit self, key: K) -> Int {
+  if @entries.get(key) is some(entry) { return entry.rank }
+  rank = @next_rank
+  @next_rank = rank.checked_add(1) else out_of_ranks()
+  rank
+}
+
+pub fn out_of_ranks() -> never { panic("keys have been added to one table 2^63 times") }
+
+// The keys, from the lowest rank to the highest.
+pub fn TableSlots.keys(self) -> List<K> {
+  var positions = List.filled_by(@entries.size, at => at)
+  positions.sort_by_int(at => @entries.value_at(at).rank)
+  positions.map(at => @entries.key_at(at))
 }

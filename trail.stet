@@ -138,7 +138,8 @@ pub fn Trail.put(edit self, index: Size, take key: K, take value: T) {
   proved require @is_valid()
   claim @is_valid()
 
-  @write(slots.entry_content<T, K>(index, key, Entry { value }))
+  rank = @slots.tables[index].rank_for(key)
+  @write(slots.entry_content<T, K>(index, key, Entry { rank, value }))
 }
 
 // Changes a slot, and moves its old value to the trail unless the innermost level has it already.

@@ -17,6 +17,7 @@ test "setting a key adds it or replaces its value, in that table alone" {
   }
 
   expect store.key_count(first) == 4 and store.lookup(first, "b") == 5
+  expect store.keys(first) == ["b", "a", "", "A"] and store.keys(second).is_empty()
   expect store.key_count(second) == 0 and store.trail_size() == 0
 }
 
@@ -33,6 +34,16 @@ test "a rollback takes back a new key and a new value, which were each saved onc
   store.rollback(checkpoint)
   expect store.lookup(table, "a") == 1 and store.lookup(table, "c") is none
   expect store.key_count(table) == 2
+}
+
+test "keys that were tried and dropped leave no trace in the order" {
+  var store = Store<Int>.new()
+  table = table_of(edit store, [("a", 1)])
+  checkpoint = store.checkpoint()
+  for key in ["b", "c"] { store.put(table, key, 2) }
+  store.rollback(checkpoint)
+  for key in ["c", "b", "a"] { store.put(table, key, 3) }
+  expect store.keys(table) == ["a", "c", "b"]
 }
 
 test "a removed table isn't mistaken for the one that takes its place" {
@@ -57,6 +68,7 @@ test "a store with another label refuses a table, even if it has one in the same
 fn expect_refused(edit store: Store<Int>, table: Table<Int>) {
   expect not store.has_table(table)
   expect store.key_count(table) fails StaleHandle {}
+  expect store.keys(table) fails StaleHandle {}
   expect store.lookup(table, "k") fails StaleHandle {}
   expect store.put(table, "k", 9) fails StaleHandle {}
 }
@@ -67,6 +79,7 @@ test "keys can be pairs" {
   store.put(table, (1, 2), "first")
   store.put(table, (2, 1), "second")
   expect store.key_count(table) == 2 and store.lookup(table, (1, 2)) == "first"
+  expect store.keys(table) == [(1, 2), (2, 1)]
 }
 
 test "keys can be the store's own cells, even stale ones" {
@@ -79,6 +92,7 @@ test "keys can be the store's own cells, even stale ones" {
   store.put(table, p, 1)
   store.put(table, q, 2)
   expect store.key_count(table) == 2 and store.lookup(table, p) == 1
+  expect store.keys(table) == [p, q]
 }
 
 test "keys can be the store's own tables" {
