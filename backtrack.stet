@@ -513,6 +513,19 @@ pub fn Store.put(edit self, table: Table<T>, take key: K, take value: T) fails S
   @trail.put(table.index, key, value)
 }
 
+// Removes a key, and says whether it was there. The others keep their order.
+pub fn Store.remove(edit self, table: Table<T>, key: K) -> Bool fails StaleHandle {
+  if @lookup(table, key) is none { return false }
+  @trail.remove(table.index, key)
+  true
+}
+
+// Removes all the table's keys. It copies none of their values.
+pub fn Store.clear(edit self, table: Table<T>) fails StaleHandle {
+  if not @has_table(table) { fail StaleHandle {} }
+  @trail.clear(table.index)
+}
+
 // The claims are written in terms of these definitions, which are never compiled.
 
 // The slot that a handle refers to.

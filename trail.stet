@@ -142,6 +142,23 @@ pub fn Trail.put(edit self, index: Size, take key: K, take value: T) {
   @write(slots.entry_content<T, K>(index, key, Entry { rank, value }))
 }
 
+pub fn Trail.remove(edit self, index: Size, take key: K) {
+  proved require @is_valid()
+  claim @is_valid()
+
+  @write(slots.entry_content<T, K>(index, key, none))
+}
+
+pub fn Trail.clear(edit self, index: Size) {
+  proved require @is_valid()
+  claim @is_valid()
+
+  while @slots.tables[index].entries.size > 0 {
+    entries = @slots.tables[index].entries
+    @remove(index, copy entries.key_at(entries.size - 1))
+  }
+}
+
 // Changes a slot, and moves its old value to the trail unless the innermost level has it already.
 // It's inlined so that each caller gets just the code for its own kind of slot.
 inline fn Trail.write(edit self, take content: Content<T, K>) {

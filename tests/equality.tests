@@ -27,9 +27,10 @@ fn expect_told_apart<T: Owned>(take first: T, take second: T) {
   cells = [store.new_cell(first), store.new_cell(second)]
   counters = [store.new_counter(), store.new_counter()]
   stacks = [store.new_stack(), store.new_stack()]
+  tables = [store.new_table(), store.new_table()]
   checkpoints = [store.checkpoint(), store.checkpoint()]
   expect tells_apart(cells) and tells_apart(counters)
-  expect tells_apart(stacks) and tells_apart(checkpoints)
+  expect tells_apart(stacks) and tells_apart(tables) and tells_apart(checkpoints)
 }
 
 fn tells_apart<K: Key + Plain>(two: [K]) -> Bool {
@@ -54,6 +55,7 @@ test "two from different stores differ if the labels do" (label: Int, other_labe
   expect tells_apart([a.new_cell(1), b.new_cell(1)])
   expect tells_apart([a.new_counter(), b.new_counter()])
   expect tells_apart([a.new_stack(), b.new_stack()])
+  expect tells_apart([a.new_table(), b.new_table()])
   expect tells_apart([a.checkpoint(), b.checkpoint()])
 }
 

@@ -7,10 +7,15 @@ fn table_of<T: Owned + Copy>(edit store: Store<T>, pairs: [(Str, T)]) -> Table<T
   table
 }
 
+fn values_of<T: Owned + Copy>(store: Store<T>, table: Table<T>) -> List<T> {
+  store.keys(table).map(key => store.lookup(table, key) else panic("{key} is listed but absent"))
+}
+
 test "setting a key adds it or replaces its value, in that table alone" {
   var store = Store<Int>.new()
   (first, second) = (store.new_table(), store.new_table())
-  expect store.lookup(first, "x") is none and store.key_count(first) == 0
+  expect store.lookup(first, "x") is none and not store.remove(first, "x")
+  expect store.key_count(first) == 0
 
   for (key, value) in [("b", 1), ("a", 2), ("", 3), ("A", 4), ("b", 5)] {
     store.put(first, key, value)
@@ -46,6 +51,98 @@ test "keys that were tried and dropped leave no trace in the order" {
   expect store.keys(table) == ["a", "c", "b"]
 }
 
+test "a key that's removed and added again goes last, until a rollback puts it back" {
+  var store = Store<Int>.new()
+  table = table_of(edit store, [("a", 1), ("b", 2), ("c", 3), ("d", 4)])
+  checkpoint = store.checkpoint()
+  expect store.remove(table, "b")
+  expect store.keys(table) == ["a", "c", "d"]
+
+  for (key, value) in [("e", 5), ("b", 6), ("a", 7)] { store.put(table, key, value) }
+  expect store.remove(table, "c")
+  expect store.keys(table) == ["a", "d", "e", "b"]
+
+  store.rollback(checkpoint)
+  expect store.keys(table) == ["a", "b", "c", "d"] and values_of(store, table) == [1, 2, 3, 4]
+  store.put(table, "e", 8)
+  expect store.keys(table) == ["a", "b", "c", "d", "e"]
+}
+
+test "a key is saved once per level, even after a commit, and an absent one isn't saved" {
+  var store = Store<Int>.new()
+  table = table_of(edit store, [("a", 1), ("b", 2)])
+  outer = store.checkpoint()
+  for n in 0..1000 { store.put(table, "a", n) }
+  expect store.lookup(table, "z") is none and not store.remove(table, "z")
+  expect store.trail_size() == 1
+
+  inner = store.checkpoint()
+  expect store.remove(table, "a")
+  store.put(table, "a", 9)
+  store.put(table, "c", 3)
+  expect store.trail_size() == 3 and store.keys(table) == ["b", "a", "c"]
+  store.commit(inner)
+  expect store.trail_size() == 2 and store.keys(table) == ["b", "a", "c"]
+
+  store.rollback(outer)
+  expect store.keys(table) == ["a", "b"] and values_of(store, table) == [1, 2]
+  expect store.trail_size() == 0
+}
+
+test "clearing saves only the keys that it removes" {
+  var store = Store<Int>.new()
+  table = table_of(edit store, [("a", 1), ("b", 2), ("c", 3)])
+  outer = store.checkpoint()
+  expect store.remove(table, "b")
+  _ = store.checkpoint()
+  store.clear(table)
+  store.clear(table)
+  expect store.key_count(table) == 0 and store.trail_size() == 3
+  store.rollback(outer)
+  expect store.keys(table) == ["a", "b", "c"] and values_of(store, table) == [1, 2, 3]
+}
+
+data DeadEnd {}
+
+test "an attempt that clears and refills a table, and then fails, leaves no trace" {
+  var store = Store<Text>.new(), seen = List<Text>()
+  table = table_of<Text>(edit store, [("x", "1"), ("y", "2")])
+  cell = store.new_cell("old")
+  expect store.attempt((edit trial) => {
+    trial.set(cell, "new")
+    trial.clear(table)
+    for key in ["z", "y"] { trial.put(table, key, "3") }
+    seen = trial.keys(table)
+    fail DeadEnd {}
+  }) fails DeadEnd {}
+
+  expect seen == ["z", "y"] and store.get(cell) == "old"
+  expect store.keys(table) == ["x", "y"] and values_of(store, table) == ["1", "2"]
+}
+
+test "a table's handle works in a copy, which leaves its original alone" {
+  var original = Store<Int>.new()
+  table = table_of(edit original, [("k", 1)])
+  var duplicate = copy original
+  expect duplicate.remove(table, "k")
+  expect duplicate.lookup(table, "k") is none and original.lookup(table, "k") == 1
+}
+
+// This only compiles if none of these calls copies a value.
+unique type Ticket { seat: Int }
+
+test "values that can't be copied are set, looked up, removed and cleared" {
+  var store = Store<Ticket>.new()
+  table = store.new_table()
+  for seat, key in ["a", "b"] { store.put(table, key, Ticket { seat }) }
+  checkpoint = store.checkpoint()
+  store.put(table, "a", Ticket { seat: 9 })
+  expect store.lookup(table, "a")?.seat == 9 and store.remove(table, "a")
+  store.clear(table)
+  store.rollback(checkpoint)
+  expect store.keys(table) == ["a", "b"] and store.lookup(table, "b")?.seat == 1
+}
+
 test "a removed table isn't mistaken for the one that takes its place" {
   var store = Store<Int>.new()
   checkpoint = store.checkpoint()
@@ -71,6 +168,8 @@ fn expect_refused(edit store: Store<Int>, table: Table<Int>) {
   expect store.keys(table) fails StaleHandle {}
   expect store.lookup(table, "k") fails StaleHandle {}
   expect store.put(table, "k", 9) fails StaleHandle {}
+  expect store.remove(table, "k") fails StaleHandle {}
+  expect store.clear(table) fails StaleHandle {}
 }
 
 test "keys can be pairs" {
