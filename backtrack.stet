@@ -513,6 +513,19 @@ pub fn Store.put(edit self, table: Table<T>, take key: K, take value: T) fails S
   @trail.put(table.index, key, value)
 }
 
+// Changes a key's value in place, as `update` does a cell's, and says whether the key was there. If
+// it's absent, `change` doesn't run and nothing changes.
+pub fn Store.update_key<T: Owned + Copy, K, E>(
+  edit self,
+  table: Table<T>,
+  key: K,
+  change: fn(edit T) fails StaleHandle | E,
+) -> Bool fails StaleHandle | E {
+  if @lookup(table, key) is none { return false }
+  @trail.update_key(table.index, key, change)
+  true
+}
+
 // Removes a key, and says whether it was there. The others keep their order.
 pub fn Store.remove(edit self, table: Table<T>, key: K) -> Bool fails StaleHandle {
   if @lookup(table, key) is none { return false }

@@ -79,7 +79,8 @@ pub fn Trail.update_cell<T: Owned + Copy, K, E>(edit self, index: Size, change: 
   apply(edit @slots.cells[index].value, change)
 }
 
-// A claim can't name a closure's calls, so those of `Store.update` name this function's.
+// A claim can't name a closure's calls, so those of `Store.update` and `Store.update_key` name this
+// function's.
 fn apply<T: Owned, E>(edit value: T, change: fn(edit T) fails E) fails E { change(edit value) }
 
 pub fn Trail.set_counter(edit self, index: Size, value: Int) {
@@ -140,6 +141,22 @@ pub fn Trail.put(edit self, index: Size, take key: K, take value: T) {
 
   rank = @slots.tables[index].rank_for(key)
   @write(slots.entry_content<T, K>(index, key, Entry { rank, value }))
+}
+
+pub fn Trail.update_key<T: Owned + Copy, K, E>(
+  edit self,
+  index: Size,
+  key: K,
+  change: fn(edit T) fails E,
+) fails E {
+  proved require @is_valid()
+  claim @is_valid()
+
+  if @needs_save(@slots.tables[index].saved_at(key)) {
+    @put(index, key, copy @slots.tables[index].entries[key].value)
+  }
+
+  apply(edit @slots.tables[index].entries[key].value, change)
 }
 
 pub fn Trail.remove(edit self, index: Size, take key: K) {

@@ -120,6 +120,26 @@ test "an attempt that clears and refills a table, and then fails, leaves no trac
   expect store.keys(table) == ["x", "y"] and values_of(store, table) == ["1", "2"]
 }
 
+test "a change in place skips an absent key, and stays until a rollback even if it fails" {
+  var store = Store<Text>.new(), has_run = false
+  table = table_of<Text>(edit store, [("x", "1"), ("y", "2")])
+  checkpoint = store.checkpoint()
+  expect not store.update_key(table, "z", (edit _text) => { has_run = true })
+  expect not has_run and store.trail_size() == 0
+
+  expect store.update_key(table, "x", (edit text) => {
+    text.add("?")
+    fail DeadEnd {}
+  }) fails DeadEnd {}
+
+  expect store.lookup(table, "x") == "1?" and store.keys(table) == ["x", "y"]
+  expect store.trail_size() == 1
+  expect store.update_key(table, "x", (edit text) => text.add("!"))
+  expect store.lookup(table, "x") == "1?!" and store.trail_size() == 1
+  store.rollback(checkpoint)
+  expect store.lookup(table, "x") == "1"
+}
+
 test "a table's handle works in a copy, which leaves its original alone" {
   var original = Store<Int>.new()
   table = table_of(edit original, [("k", 1)])
@@ -168,6 +188,7 @@ fn expect_refused(edit store: Store<Int>, table: Table<Int>) {
   expect store.keys(table) fails StaleHandle {}
   expect store.lookup(table, "k") fails StaleHandle {}
   expect store.put(table, "k", 9) fails StaleHandle {}
+  expect store.update_key(table, "k", (edit value) => { value = 9 }) fails StaleHandle {}
   expect store.remove(table, "k") fails StaleHandle {}
   expect store.clear(table) fails StaleHandle {}
 }
