@@ -1,7 +1,7 @@
 // Compares the store with a model that copies everything at each checkpoint. Both are given every
 // handle and checkpoint that has been made so far, including stale and closed ones.
 import backtrack {
-  Cell, Checkpoint, ClosedCheckpoint, Counter, Overflow, Stack, StaleHandle, Store,
+  Cell, Checkpoint, ClosedCheckpoint, Counter, Overflow, Stack, StaleHandle, Store, Table,
 }
 import random
 
@@ -10,9 +10,10 @@ data World {
   cells: Map<Int, Text> = Map(),
   counters: Map<Int, Int> = Map(),
   stacks: Map<Int, List<Text>> = Map(),
+  tables: Map<Int, List<(Text, Text)>> = Map(),  // Each is its keys and values, oldest key first.
 }
 
-type Written = cell(Int) | counter(Int) | item(Int, Int)
+type Written = cell(Int) | counter(Int) | item(Int, Int) | entry(Int, Text)
 
 // An open checkpoint, with the world as it was then, and what its level has written since. An
 // attempt's checkpoint has no number, since nobody else is given it.
@@ -76,6 +77,16 @@ type Step =
   | push(u8, u8)
   | pop(u8)
   | truncate(u8, u8)
+  | new_table
+  | put(u8, u8, u8)
+  | update_key(u8, u8, Ending)
+  | remove(u8, u8)
+  | clear(u8)
+
+// There are only a few keys, so that steps often meet the same one.
+const all_keys: List<Text> = ["", "a", "A", "b", "ab", "a key that's too long to hash in one step"]
+
+fn picked_key(pick: u8) -> Text { all_keys[Int(pick) % all_keys.size] }
 
 type Pair {
   store: Store<Text> = Store<Text>.new(),
@@ -84,6 +95,7 @@ type Pair {
   cells: List<Cell<Text>> = [],
   counters: List<Counter> = [],
   stacks: List<Stack<Text>> = [],
+  tables: List<Table<Text>> = [],
 }
 
 // Counts back from the newest, so that small numbers tend to pick what's still there.
@@ -92,7 +104,10 @@ fn picked(count: Size, pick: u8) -> Int { count - 1 - Int(pick) % count }
 // Starts with one of each, so that every step has something to pick.
 fn Pair.new(label: Int = 0) -> Pair {
   var pair = Pair { store: Store<Text>.new(label) }
-  for step in [Step.new_cell(0), :new_counter(0), :new_stack, :checkpoint] { pair.run(step) }
+  for step in [Step.new_cell(0), :new_counter(0), :new_stack, :new_table, :checkpoint] {
+    pair.run(step)
+  }
+
   pair
 }
 
@@ -226,7 +241,87 @@ fn Pair.run(edit self, step: Step) {
       items.truncate(size)
       for position in Int(size)..size_before { @model.note(:item(n, position)) }
     }
+    :new_table => {
+      @model.world.tables[@tables.size] = []
+      @tables.push(@store.new_table())
+    }
+    :put(pick, key, value) => @run_put(picked(@tables.size, pick), picked_key(key), "{value}")
+    :update_key(pick, key, ending) => {
+      @run_update_key(picked(@tables.size, pick), picked_key(key), ending)
+    }
+    :remove(pick, key) => @run_remove(picked(@tables.size, pick), picked_key(key))
+    :clear(pick) => @run_clear(picked(@tables.size, pick))
   }
+}
+
+fn Pair.run_put(edit self, n: Int, key: Text, value: Text) {
+  edit entries = @model.world.tables.get(n) else {
+    expect @store.put(@tables[n], key, value) fails StaleHandle {}
+    return
+  }
+
+  @store.put(@tables[n], key, value)
+  if entries.find_where(entry => entry.0 == key) is some(at) {
+    entries[at].1 = value
+  } else {
+    entries.push((key, value))
+  }
+
+  @model.note(:entry(n, key))
+}
+
+fn Pair.run_update_key(edit self, n: Int, key: Text, ending: Ending) {
+  edit entries = @model.world.tables.get(n) else {
+    expect @store.update_key(@tables[n], key, (edit text) => text.add("!")) fails StaleHandle {}
+    return
+  }
+
+  var runs = 0, seen = Ending.finish
+  answer: Bool? = @store.update_key(@tables[n], key, (edit text) => {
+    runs += 1
+    text.add("!")
+    end(ending)
+  }) catch failure {
+    seen = match failure {
+      GaveUp(_) => :give_up
+      StaleHandle(_) => :stale
+      ClosedCheckpoint(_) => :closed
+      Overflow(_) => :overflow
+    }
+
+    none
+  }
+
+  at = entries.find_where(entry => entry.0 == key) else {
+    expect answer == false and runs == 0
+    return
+  }
+
+  expect runs == 1 and seen == ending and answer != false
+  entries[at].1.add("!")
+  @model.note(:entry(n, key))
+}
+
+fn Pair.run_remove(edit self, n: Int, key: Text) {
+  edit entries = @model.world.tables.get(n) else {
+    expect @store.remove(@tables[n], key) fails StaleHandle {}
+    return
+  }
+
+  was_there = entries.any(entry => entry.0 == key)
+  expect @store.remove(@tables[n], key) == was_there
+  entries.retain(entry => entry.0 != key)
+  if was_there { @model.note(:entry(n, key)) }
+}
+
+fn Pair.run_clear(edit self, n: Int) {
+  edit entries = @model.world.tables.get(n) else {
+    expect @store.clear(@tables[n]) fails StaleHandle {}
+    return
+  }
+
+  @store.clear(@tables[n])
+  for (key, _) in replace(edit entries, []) { @model.note(:entry(n, key)) }
 }
 
 type Outcome = answered(Int) | failed(Ending)
@@ -284,6 +379,17 @@ fn Pair.expect_agreement(self) {
     seen.stacks[n] = items
   }
 
+  for n, table in @tables {
+    if not @store.has_table(table) { continue }
+    listed = @store.keys(table)
+    expect @store.key_count(table) == listed.size
+    for key in all_keys {
+      expect (@store.lookup(table, key) is not none) == listed.has(key)
+    }
+
+    seen.tables[n] = listed.map(key => (key, @store.lookup(table, key) else panic("it's listed")))
+  }
+
   expect seen == @model.world
   expect @store.depth() == @model.snapshots.size
   for n, checkpoint in @checkpoints {
@@ -320,19 +426,24 @@ test "the store agrees with one that's copied at each checkpoint" (steps: List<S
 fn Pair.random_step(self, edit rng: random.Rng) -> Step {
   pick = u8(rng.below(6))
   value = u8(rng.below(100))
+  key = u8(rng.below(all_keys.size))
   innermost = u8(@checkpoints.size - 1 - (@model.snapshots.last()?.number else 0))
-  match rng.below(40) {
+  match rng.below(56) {
     0..=7 => :checkpoint
     8..=11 => :commit(innermost)
     12..=13 => :rollback(innermost)
     14 => if value < 50 { :commit(pick) } else { :rollback(pick) }
-    15 => [Step.new_cell(value), :new_counter(1), :new_stack][value % 3]
+    15 => [Step.new_cell(value), :new_counter(1), :new_stack, :new_table][value % 4]
     16..=20 => :set(pick, value)
     21..=22 => :update(pick, random_ending(edit rng))
     23..=26 => :add(pick, i8(value))
     27..=33 => :push(pick, value)
     34..=38 => :pop(pick)
-    else => :truncate(pick, value % 4)
+    39 => :truncate(pick, value % 4)
+    40..=48 => :put(pick, key, value)
+    49..=50 => :update_key(pick, key, random_ending(edit rng))
+    51..=54 => :remove(pick, key)
+    else => :clear(pick)
   }
 }
 
@@ -354,14 +465,14 @@ fn Pair.random_attempt(self, edit rng: random.Rng, depth: Int) -> Step {
 test "they agree over long runs with deep nests" {
   var rng = random.new(each(0..40)), pair = Pair.new()
   for _ in 0..3 { pair.run_all([:new_cell(0), :new_counter(0), :new_stack]) }
-  for _ in 0..400 { pair.run_all([pair.random_step(edit rng)]) }
+  for _ in 0..560 { pair.run_all([pair.random_step(edit rng)]) }
   pair.unwind()
 }
 
 test "they agree over long runs of nested attempts" {
   var rng = random.new(each(0..40)), pair = Pair.new()
   for _ in 0..3 { pair.run_all([:new_cell(0), :new_counter(0), :new_stack]) }
-  for _ in 0..50 {
+  for _ in 0..70 {
     pair.run_all([pair.random_step(edit rng), pair.random_attempt(edit rng, 3)])
   }
 
@@ -430,6 +541,17 @@ fn Pair.expect_refusals(edit self, other: Pair) {
     expect @store.truncate(stack, 0) fails StaleHandle {}
   }
 
+  for table in other.tables {
+    expect not @store.has_table(table)
+    expect @store.key_count(table) fails StaleHandle {}
+    expect @store.keys(table) fails StaleHandle {}
+    expect @store.lookup(table, "a") fails StaleHandle {}
+    expect @store.put(table, "a", "?") fails StaleHandle {}
+    expect @store.update_key(table, "a", (edit text) => text.add("?")) fails StaleHandle {}
+    expect @store.remove(table, "a") fails StaleHandle {}
+    expect @store.clear(table) fails StaleHandle {}
+  }
+
   for checkpoint in other.checkpoints {
     expect not @store.is_open(checkpoint)
     expect @store.commit(checkpoint) fails ClosedCheckpoint {}
@@ -459,5 +581,6 @@ test "stores with different labels refuse each other's handles, and no two handl
   expect are_all_different(pair.cells + twin.cells)
   expect are_all_different(pair.counters + twin.counters)
   expect are_all_different(pair.stacks + twin.stacks)
+  expect are_all_different(pair.tables + twin.tables)
   expect are_all_different(pair.checkpoints + twin.checkpoints)
 }
