@@ -364,6 +364,24 @@ test "values that can't be copied are moved to the trail, and back" {
   expect store.get(cell).seat == 1 and store.top(stack)?.seat == 2
 }
 
+test "keys that are gone leave nothing in their table once their saves are gone" {
+  should_commit = each(false, true)
+  var store = Store<Int, Int>.new()
+  table = store.new_table()
+  outer = store.checkpoint()
+  store.put(table, -1, 0)
+  inner = store.checkpoint()
+  for key in 0..1000 {
+    store.put(table, key, key)
+    expect store.remove(table, key)
+  }
+
+  if should_commit { store.commit(outer) } else { store.rollback(inner) }
+  slots = store.trail.slots.tables[table.index]
+  expect slots.entries.keys() == [-1] and slots.saves.size == store.trail_size()
+  expect store.trail_size() == Int(not should_commit) and slots.most_saves <= 64
+}
+
 test "each failure says what went wrong" {
   expect "{StaleHandle {}}"
     == "the handle refers to something that a rollback removed, or is from another store"

@@ -3,6 +3,9 @@
 // Stands for a position on the trail, where there's no save to point to. It's before every level.
 pub const unsaved = -1
 
+// Room for this many saves is kept, so that small levels don't allocate it again and again.
+const spare_saves = 64
+
 // A key that was added later has a higher rank. The rank is saved with the value, so a rollback
 // restores a table's order without looking at its other keys.
 pub data Entry<T: Owned> { rank: Int, value: T }
@@ -13,13 +16,26 @@ pub data TableSlots<T: Owned, K: Key + Owned + Copy> {
   id: Int,
   entries: Map<K, Entry<T>> = Map(),
   saves: Map<K, Int> = Map(),
+  most_saves: Size = 0,  // The largest that `saves` has been since it last gave back its room.
   next_rank: Int = 0,
 }
 
 pub fn TableSlots.saved_at(self, key: K) -> Int { @saves.get(key) else unsaved }
 
 pub fn TableSlots.set_saved_at(edit self, key: K, at: Int) {
-  if at == unsaved { @saves.swap_remove(key) } else { @saves[key] = at }
+  if at != unsaved {
+    @saves[key] = at
+    @most_saves = max(@most_saves, @saves.size)
+    return
+  }
+
+  @saves.swap_remove(key)
+
+  // A level can try far more keys than the table ever holds. The removals so far pay for this.
+  if @most_saves > spare_saves and @saves.size < @most_saves / 4 {
+    @saves.shrink_to_fit()
+    @most_saves = @saves.size
+  }
 }
 
 // Gives a key an entry, or none, and returns the one that it had.
