@@ -1,7 +1,7 @@
 // Runs the store at large sizes, checks its answers, and prints what each kind of work costs.
 // The sizes are such that a rollback or a commit that went over the whole store or trail would keep
 // this from finishing.
-import backtrack { Cell, Checkpoint, Store }
+import backtrack { Cell, Checkpoint, Store, Table }
 
 const million = 1_000_000
 
@@ -148,6 +148,115 @@ fn grow_large_value(repeats: Int) -> Bool {
   store.get(cell).size == repeats and store.top(stack) == store.get(cell)
 }
 
+// Declares each name under a checkpoint of its own, and drops every fourth.
+fn declare_names(count: Int, has_outer: Bool) -> Bool {
+  var store = Store<Int>.new()
+  table = store.new_table()
+  outer: Checkpoint? = if has_outer { store.checkpoint() } else { none }
+  for n in 0..count {
+    checkpoint = store.checkpoint()
+    store.put(table, "name{n}", n)
+    if n % 4 == 0 { store.rollback(checkpoint) } else { store.commit(checkpoint) }
+  }
+
+  kept = List.filled_by(count, n => n).filter(n => n % 4 != 0)
+  if store.keys(table) != kept.map(n => "name{n}") { return false }
+  if kept.any(n => store.lookup(table, "name{n}") != n) { return false }
+  checkpoint = outer else return store.trail_size() == 0
+  store.rollback(checkpoint)
+  store.key_count(table) == 0
+}
+
+// The keys that were tried mustn't slow the listings that follow.
+fn try_and_drop_keys(repeats: Int) -> Bool {
+  var store = Store<Int>.new()
+  table = store.new_table()
+  for key in ["c", "a", "b"] { store.put(table, key, 0) }
+  for n in 0..repeats {
+    checkpoint = store.checkpoint()
+    store.put(table, "tried{n}", n)
+    store.rollback(checkpoint)
+  }
+
+  for n in 0..repeats {
+    key = "removed{n}"
+    store.put(table, key, n)
+    if not store.remove(table, key) { return false }
+  }
+
+  for _ in 0..repeats / 10 {
+    if store.keys(table) != ["c", "a", "b"] { return false }
+  }
+
+  true
+}
+
+fn counting_table(edit store: Store<Int, Int>, size: Int) -> Table<Int> {
+  table = store.new_table()
+  for n in 0..size { store.put(table, n, n) }
+  table
+}
+
+// Removes each key in a level of its own, so a rollback has to put it back among the rest.
+fn remove_from_large_table(size: Int) -> Bool {
+  var store = Store<Int, Int>.new()
+  table = counting_table(edit store, size)
+  for n in 0..size {
+    checkpoint = store.checkpoint()
+    if not store.remove(table, n) { return false }
+    store.rollback(checkpoint)
+  }
+
+  store.keys(table) == List.filled_by(size, n => n)
+}
+
+// The trail keeps every key that's cleared, and later clears and listings mustn't go over those.
+fn clear_again_and_again(size: Int) -> Bool {
+  var store = Store<Int, Int>.new()
+  table = counting_table(edit store, size)
+  checkpoint = store.checkpoint()
+  for n in size..2 * size {
+    store.clear(table)
+    store.put(table, n, n)
+    if store.keys(table) != [n] { return false }
+  }
+
+  saves = store.trail_size()
+  store.rollback(checkpoint)
+  saves == 2 * size and store.keys(table) == List.filled_by(size, n => n)
+}
+
+// Each level adds a key of its own, and changes one that they all change.
+fn commit_deep_nest_of_keys(depth: Int) -> Bool {
+  var store = Store<Int, Int>.new(), nest = List<Checkpoint>()
+  table = counting_table(edit store, 1)
+  outer = store.checkpoint()
+  for n in 1..=depth {
+    nest.push(store.checkpoint())
+    store.put(table, n, n)
+    if not store.update_key(table, 0, (edit value) => { value += 1 }) { return false }
+  }
+
+  for checkpoint in reverse nest { store.commit(checkpoint) }
+  if store.trail_size() != depth + 1 or store.lookup(table, 0) != depth { return false }
+  store.rollback(outer)
+  store.keys(table) == [0] and store.lookup(table, 0) == 0
+}
+
+// A large value must be copied once at most, and never by a lookup.
+fn grow_large_entry(repeats: Int) -> Bool {
+  var store = Store<List<Int>>.new()
+  table = store.new_table()
+  store.put(table, "numbers", [])
+  _ = store.checkpoint()
+  for n in 0..repeats {
+    if not store.update_key(table, "numbers", (edit numbers) => numbers.push(n)) { return false }
+    if store.lookup(table, "numbers")?.size != n + 1 { return false }
+  }
+
+  true
+}
+
 fn main() {
   var store = Store<Int>.new(), cells = List<Cell<Int>>()
   for n in 0..million { cells.push(store.new_cell(n)) }
@@ -184,4 +293,15 @@ fn main() {
     () => truncate_tall_stack(million, 10 * million),
   )
   measure("grow a list in a cell, and one on a stack", million, () => grow_large_value(million))
+  measure("declare a name", million, () => declare_names(million, has_outer: false))
+  measure(
+    "declare a name, inside an outer checkpoint",
+    million,
+    () => declare_names(million, has_outer: true),
+  )
+  measure("try a new key, and drop it", 20 * million, () => try_and_drop_keys(10 * million))
+  measure("remove a key, and roll back", million, () => remove_from_large_table(million))
+  measure("clear a table, and add a key", million, () => clear_again_and_again(million))
+  measure("one level of a nest of keys", million, () => commit_deep_nest_of_keys(million))
+  measure("grow a list in a table", million, () => grow_large_entry(million))
 }
