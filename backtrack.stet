@@ -8,6 +8,7 @@
 pub module
 
 import ./slots { Place }
+import ./tables
 import ./trail { Trail }
 
 // Each handle has its store's label, a position and an id. A rollback frees positions for reuse,
@@ -76,7 +77,9 @@ pub type Store<T: Owned, K: Key + Owned + Copy = Text> {
   claim every pub method except [attempt, checkpoint, commit, rollback] {
     identical(@trail.levels, old @trail.levels)
   }
-  claim every pub method except [attempt, truncate] { @trail_size() <= (old self).trail_size() + 1 }
+  claim every pub method except [attempt, truncate, clear] {
+    @trail_size() <= (old self).trail_size() + 1
+  }
 
 // Makes an empty store. It refuses the handles and checkpoints of any store with another label, so
 // if a program has several stores, give each a label of its own.
@@ -235,7 +238,7 @@ pub fn Store.trail_size(self) -> Size { @trail.saves.size }
 pub fn Store.new_cell(edit self, take value: T) -> Cell<T> {
   claim @has_cell(result) and not (old self).has_cell(result) and identical(@get(result), old value)
   claim every other: Cell<T> { other == result or @same_cell(old self, other) }
-  claim @same_counters(old self) and @same_stacks(old self)
+  claim @same_counters(old self) and @same_stacks(old self) and @same_tables(old self)
   claim @trail.saves_nothing(old @trail)
 
   cell = Cell<T> { label: @label, index: @trail.slots.cells.size, id: @new_id() }
@@ -300,7 +303,7 @@ pub fn Store.update<T: Owned + Copy, K, E>(
 pub fn Store.new_counter(edit self, start: Int = 0) -> Counter {
   claim @has_counter(result) and not (old self).has_counter(result) and @count(result) == start
   claim every other: Counter { other == result or @same_counter(old self, other) }
-  claim @same_cells(old self) and @same_stacks(old self)
+  claim @same_cells(old self) and @same_stacks(old self) and @same_tables(old self)
   claim @trail.saves_nothing(old @trail)
 
   counter = Counter { label: @label, index: @trail.slots.counters.size, id: @new_id() }
@@ -355,7 +358,7 @@ pub fn Store.add(edit self, counter: Counter, amount: Int) fails StaleHandle | O
 pub fn Store.new_stack(edit self) -> Stack<T> {
   claim @has_stack(result) and not (old self).has_stack(result) and @size(result) == 0
   claim every other: Stack<T> { other == result or @same_stack(old self, other) }
-  claim @same_cells(old self) and @same_counters(old self)
+  claim @same_cells(old self) and @same_counters(old self) and @same_tables(old self)
   claim @trail.saves_nothing(old @trail)
 
   stack = Stack<T> { label: @label, index: @trail.slots.stacks.size, id: @new_id() }
@@ -474,6 +477,11 @@ pub fn Store.truncate(edit self, stack: Stack<T>, size: Size) fails StaleHandle 
 
 // Makes an empty table.
 pub fn Store.new_table(edit self) -> Table<T> {
+  claim @has_table(result) and not (old self).has_table(result) and @key_count(result) == 0
+  claim every other: Table<T> { other == result or @same_table(old self, other) }
+  claim @same_cells(old self) and @same_counters(old self) and @same_stacks(old self)
+  claim @trail.saves_nothing(old @trail)
+
   table = Table<T> { label: @label, index: @trail.slots.tables.size, id: @new_id() }
   @trail.add_table(table.id)
   table
@@ -488,6 +496,9 @@ pub fn Store.has_table(self, table: Table<T>) -> Bool {
 
 // How many keys the table has.
 pub fn Store.key_count(self, table: Table<T>) -> Size fails StaleHandle {
+  claim never panics
+  claim fails == not @has_table(table)
+
   if not @has_table(table) { fail StaleHandle {} }
   @trail.slots.tables[table.index].entries.size
 }
@@ -495,6 +506,8 @@ pub fn Store.key_count(self, table: Table<T>) -> Size fails StaleHandle {
 // Returns a key's value, without copying it, or none if the key is absent.
 pub fn Store.lookup(self, table: Table<T>, key: K) -> read T? fails StaleHandle {
   from self
+  claim never panics
+  claim fails == not @has_table(table)
 
   if not @has_table(table) { fail StaleHandle {} }
   entry = try @trail.slots.tables[table.index].entries.get(key)
@@ -503,12 +516,22 @@ pub fn Store.lookup(self, table: Table<T>, key: K) -> read T? fails StaleHandle 
 
 // Returns a copy of the keys, in the order in which they were added.
 pub fn Store.keys(self, table: Table<T>) -> List<K> fails StaleHandle {
+  claim never panics
+  claim fails == not @has_table(table)
+
   if not @has_table(table) { fail StaleHandle {} }
   @trail.slots.tables[table.index].keys()
 }
 
 // Adds a key after the others, or replaces its value and leaves it in its place.
 pub fn Store.put(edit self, table: Table<T>, take key: K, take value: T) fails StaleHandle {
+  claim never panics except [tables.out_of_ranks]
+  claim fails == not (old self).has_table(table)
+  claim if fails { identical(self, old self) }
+  claim if succeeds { identical(@lookup(table, old key), some(old value)) }
+  claim @only_key_changed(old self, table, old key)
+  claim if succeeds { @trail.saves_just(old @trail, table.place(old key)) }
+
   if not @has_table(table) { fail StaleHandle {} }
   @trail.put(table.index, key, value)
 }
@@ -521,6 +544,34 @@ pub fn Store.update_key<T: Owned + Copy, K, E>(
   key: K,
   change: fn(edit T) fails StaleHandle | E,
 ) -> Bool fails StaleHandle | E {
+  spec was_there = (old self).has_key(table, key)
+
+  claim if not (old self).has_table(table) { fails StaleHandle }
+  claim if (old self).has_table(table) and not was_there { succeeds }
+  claim if succeeds { result == was_there }
+  claim if was_there {
+    @trail.saves_just(old @trail, table.place(key))
+  } else {
+    identical(self, old self)
+  }
+
+  claim @only_key_changed(old self, table, key) and @rank(table, key) == (old self).rank(table, key)
+
+  // `change` runs once, on the key's value. The key keeps what it leaves, and the call ends as it
+  // does.
+  claim trail.apply.calls.size == Int(was_there) except [change]
+  claim before trail.apply<T>(value) {
+    identical(some(value), (old self).lookup(table, key))
+  } except [change]
+
+  claim every trail.apply<T>(value) returned _ {
+    succeeds and identical(@lookup(table, key), some(value))
+  } except [change]
+
+  claim every trail.apply<T>(value) failed _ {
+    fails and identical(@lookup(table, key), some(value))
+  } except [change]
+
   if @lookup(table, key) is none { return false }
   @trail.update_key(table.index, key, change)
   true
@@ -528,6 +579,18 @@ pub fn Store.update_key<T: Owned + Copy, K, E>(
 
 // Removes a key, and says whether it was there. The others keep their order.
 pub fn Store.remove(edit self, table: Table<T>, key: K) -> Bool fails StaleHandle {
+  claim never panics
+  claim fails == not (old self).has_table(table)
+  claim if fails { identical(self, old self) }
+  claim if succeeds {
+    result == (old self).has_key(table, key) and not @has_key(table, key)
+  }
+
+  claim @only_key_changed(old self, table, key)
+  claim if succeeds {
+    if result { @trail.saves_just(old @trail, table.place(key)) } else { identical(self, old self) }
+  }
+
   if @lookup(table, key) is none { return false }
   @trail.remove(table.index, key)
   true
@@ -535,8 +598,17 @@ pub fn Store.remove(edit self, table: Table<T>, key: K) -> Bool fails StaleHandl
 
 // Removes all the table's keys. It copies none of their values.
 pub fn Store.clear(edit self, table: Table<T>) fails StaleHandle {
+  claim never panics
+  claim terminates
+  claim fails == not (old self).has_table(table)
+  claim if fails { identical(self, old self) }
+  claim if succeeds { @key_count(table) == 0 }
+  claim @only_table_changed(old self, table)
+  claim if succeeds { @trail.saves_just_cleared(old @trail, table.index) }
+
   if not @has_table(table) { fail StaleHandle {} }
   @trail.clear(table.index)
+  proof cleared_slots_read_alike(self, old self, table)
 }
 
 // The claims are written in terms of these definitions, which are never compiled.
@@ -551,6 +623,14 @@ internal spec fn Stack.owns<T, K: Key + Owned + Copy>(self, place: Place<K>) -> 
 
 internal spec fn Stack.place<T, K: Key + Owned + Copy>(self, position: Size) -> Place<K> {
   :item(@index, position)
+}
+
+internal spec fn Table.owns<T, K: Key + Owned + Copy>(self, place: Place<K>) -> Bool {
+  place.is_in_table(@index)
+}
+
+internal spec fn Table.place<T, K: Key + Owned + Copy>(self, key: K) -> Place<K> {
+  :entry(@index, key)
 }
 
 // The checkpoint at this depth, or one inside it, is keeping an old value of this slot.
@@ -577,7 +657,7 @@ internal spec fn Checkpoint.level(self) -> Int { @index }
 
 // No handle can tell the two stores apart.
 pub spec fn Store.reads_like(self, other: Store<T, K>) -> Bool {
-  @same_cells(other) and @same_counters(other) and @same_stacks(other)
+  @same_cells(other) and @same_counters(other) and @same_stacks(other) and @same_tables(other)
 }
 
 // The checkpoint is open, and was set when the store held what `then` holds.
@@ -621,6 +701,7 @@ spec fn Store.has_only_given_ids(self) -> Bool {
     and (every cell in @trail.slots.cells { @has_given(cell.id) })
     and (every counter in @trail.slots.counters { @has_given(counter.id) })
     and (every stack in @trail.slots.stacks { @has_given(stack.id) })
+    and (every table in @trail.slots.tables { @has_given(table.id) })
 }
 
 // A closed checkpoint stays closed, and a stale handle stays stale, as does another store's.
@@ -639,6 +720,9 @@ pub spec fn Store.revives_nothing(self, before: Store<T, K>) -> Bool {
     and (every stack: Stack<T> {
       if before.has_given(stack.id) and @has_stack(stack) { before.has_stack(stack) }
     })
+    and (every table: Table<T> {
+      if before.has_given(table.id) and @has_table(table) { before.has_table(table) }
+    })
 }
 
 // What each reading call returns, or none if it refuses the handle.
@@ -656,6 +740,19 @@ spec fn Store.found_size(self, stack: Stack<T>) -> Int? {
 
 spec fn Store.found_item(self, stack: Stack<T>, position: Size) -> T? {
   @item(stack, position) catch _ { return none }
+}
+
+spec fn Store.found_entry(self, table: Table<T>, key: K) -> T? {
+  @lookup(table, key) catch _ { return none }
+}
+
+internal spec fn Store.has_key(self, table: Table<T>, key: K) -> Bool {
+  @found_entry(table, key) is not none
+}
+
+// Where a key stands in its table's order, or none if it's absent. Ranks can have gaps.
+internal spec fn Store.rank(self, table: Table<T>, key: K) -> Int? {
+  if @has_table(table) { @trail.slots.tables[table.index].rank(key) } else { none }
 }
 
 spec fn Store.same_cell(self, other: Store<T, K>, cell: Cell<T>) -> Bool {
@@ -677,6 +774,16 @@ spec fn Store.same_bottom(self, other: Store<T, K>, stack: Stack<T>) -> Bool {
   }
 }
 
+// The key has the same value and rank in both stores, or is absent from both.
+spec fn Store.same_key(self, other: Store<T, K>, table: Table<T>, key: K) -> Bool {
+  identical(@found_entry(table, key), other.found_entry(table, key))
+    and @rank(table, key) == other.rank(table, key)
+}
+
+internal spec fn Store.same_table(self, other: Store<T, K>, table: Table<T>) -> Bool {
+  @has_table(table) == other.has_table(table) and every key: K { @same_key(other, table, key) }
+}
+
 spec fn Store.same_cells(self, other: Store<T, K>) -> Bool {
   every cell: Cell<T> { @same_cell(other, cell) }
 }
@@ -689,17 +796,23 @@ spec fn Store.same_stacks(self, other: Store<T, K>) -> Bool {
   every stack: Stack<T> { @same_stack(other, stack) }
 }
 
+spec fn Store.same_tables(self, other: Store<T, K>) -> Bool {
+  every table: Table<T> { @same_table(other, table) }
+}
+
 spec fn Store.only_cell_changed(self, before: Store<T, K>, cell: Cell<T>) -> Bool {
   @has_cell(cell) == before.has_cell(cell)
     and (every other: Cell<T> { other == cell or @same_cell(before, other) })
     and @same_counters(before)
     and @same_stacks(before)
+    and @same_tables(before)
 }
 
 spec fn Store.only_counter_changed(self, before: Store<T, K>, counter: Counter) -> Bool {
   (every other: Counter { other == counter or @same_counter(before, other) })
     and @same_cells(before)
     and @same_stacks(before)
+    and @same_tables(before)
 }
 
 spec fn Store.only_top_changed(self, before: Store<T, K>, stack: Stack<T>) -> Bool {
@@ -707,6 +820,20 @@ spec fn Store.only_top_changed(self, before: Store<T, K>, stack: Stack<T>) -> Bo
     and (every other: Stack<T> { other == stack or @same_stack(before, other) })
     and @same_cells(before)
     and @same_counters(before)
+    and @same_tables(before)
+}
+
+spec fn Store.only_table_changed(self, before: Store<T, K>, table: Table<T>) -> Bool {
+  @has_table(table) == before.has_table(table)
+    and (every other: Table<T> { other == table or @same_table(before, other) })
+    and @same_cells(before)
+    and @same_counters(before)
+    and @same_stacks(before)
+}
+
+spec fn Store.only_key_changed(self, before: Store<T, K>, table: Table<T>, key: K) -> Bool {
+  @only_table_changed(before, table)
+    and every other: K { other == key or @same_key(before, table, other) }
 }
 
 proof fn equal_slots_read_alike<T: Owned, K: Key + Owned + Copy>(a: Store<T, K>, b: Store<T, K>) {
@@ -737,6 +864,28 @@ proof fn equal_slots_read_alike<T: Owned, K: Key + Owned + Copy>(a: Store<T, K>,
       )
     }
   }
+
+  prove every table: Table<T> { a.same_table(b, table) } by { tables_read_alike(a, b, table) }
+}
+
+proof fn tables_read_alike<T: Owned, K: Key + Owned + Copy>(
+  a: Store<T, K>,
+  b: Store<T, K>,
+  table: Table<T>,
+) {
+  require a.label == b.label and a.trail.slots.has_ids_of(b.trail.slots)
+  require every key: K {
+    identical(a.trail.slots.content(table.place(key)), b.trail.slots.content(table.place(key)))
+  }
+
+  claim a.same_table(b, table)
+
+  prove every key: K { a.same_key(b, table, key) } by {
+    prove identical(
+      a.trail.slots.content(table.place(key)),
+      b.trail.slots.content(table.place(key)),
+    )
+  }
 }
 
 proof fn shortened_slots_read_alike<T: Owned, K: Key + Owned + Copy>(
@@ -766,5 +915,34 @@ proof fn shortened_slots_read_alike<T: Owned, K: Key + Owned + Copy>(
       place = Place<K>.item(other.index, position)
       prove identical(a.content(place), b.content(place))
     }
+  }
+
+  prove every table: Table<T> { now.same_table(before, table) } by {
+    tables_read_alike(now, before, table)
+  }
+}
+
+proof fn cleared_slots_read_alike<T: Owned, K: Key + Owned + Copy>(
+  now: Store<T, K>,
+  before: Store<T, K>,
+  table: Table<T>,
+) {
+  require now.label == before.label
+  require before.has_table(table) and now.trail.slots.has_ids_of(before.trail.slots)
+  require now.trail.slots.differs_only_in(before.trail.slots, table.index)
+  claim now.only_table_changed(before, table)
+
+  a = now.trail.slots
+  b = before.trail.slots
+  prove every cell: Cell<T> { now.same_cell(before, cell) } by {
+    prove identical(a.content(:cell(cell.index)), b.content(:cell(cell.index)))
+  }
+
+  prove every counter: Counter { now.same_counter(before, counter) } by {
+    prove identical(a.content(:counter(counter.index)), b.content(:counter(counter.index)))
+  }
+
+  prove every other: Table<T> { other == table or now.same_table(before, other) } by {
+    if other.index != table.index { tables_read_alike(now, before, other) }
   }
 }

@@ -1,6 +1,6 @@
 // Laws about any number of calls. This file is only here for its proofs, and the package's users
 // can't import it.
-import ./backtrack { Cell, Checkpoint, ClosedCheckpoint, Counter, Stack, StaleHandle, Store }
+import ./backtrack { Cell, Checkpoint, ClosedCheckpoint, Counter, Stack, StaleHandle, Store, Table }
 import ./slots { Place }
 
 // How a closure ends, once it has made its changes. It may fail with a type of its own, or with one
@@ -25,10 +25,21 @@ pub type Call =
   | push(Stack<Text>, Text)
   | pop(Stack<Text>)
   | truncate(Stack<Text>, Size)
+  | new_table
+  | put(Table<Text>, Text, Text)
+  | update_key(Table<Text>, Text, Text, Ending)
+  | remove(Table<Text>, Text)
+  | clear(Table<Text>)
 
 // Anything that a store hands out.
-pub type Handle = cell(Cell<Text>) | counter(Counter) | stack(Stack<Text>) | checkpoint(Checkpoint)
-pub type Kind = cell | counter | stack | checkpoint
+pub type Handle =
+  | cell(Cell<Text>)
+  | counter(Counter)
+  | stack(Stack<Text>)
+  | table(Table<Text>)
+  | checkpoint(Checkpoint)
+
+pub type Kind = cell | counter | stack | table | checkpoint
 
 // Whatever happens after a checkpoint, including inner commits and attempts, rolling back to it
 // gives a store that reads just like a copy made at the time. Rollback's own claim says that it
@@ -82,14 +93,15 @@ pub fn closed_for_good(edit store: Store<Text>, checkpoint: Checkpoint, keep: Bo
 pub fn removed_for_good(
   edit store: Store<Text>,
   calls: [Call],
-) -> (Cell<Text>, Counter, Stack<Text>) {
+) -> (Cell<Text>, Counter, Stack<Text>, Table<Text>) {
   claim succeeds
     and not store.has_cell(result.0)
     and not store.has_counter(result.1)
     and not store.has_stack(result.2)
+    and not store.has_table(result.3)
 
   checkpoint = store.checkpoint()
-  handles = (store.new_cell(""), store.new_counter(), store.new_stack())
+  handles = (store.new_cell(""), store.new_counter(), store.new_stack(), store.new_table())
   store.rollback(checkpoint)
   make_all(edit store, calls)
   handles
@@ -248,6 +260,14 @@ fn make(edit store: Store<Text>, call: Call) {
     :push(stack, item) => store.push(stack, item)
     :pop(stack) => _ = store.pop(stack)
     :truncate(stack, size) => store.truncate(stack, size)
+    :new_table => _ = store.new_table()
+    :put(table, key, value) => store.put(table, key, value)
+    :update_key(table, key, suffix, ending) => _ = store.update_key(table, key, (edit text) => {
+      text.add(suffix)
+      end(ending)
+    })
+    :remove(table, key) => _ = store.remove(table, key)
+    :clear(table) => store.clear(table)
   }
 }
 
@@ -256,6 +276,7 @@ fn new_handle(edit store: Store<Text>, kind: Kind) -> Handle {
     :cell => :cell(store.new_cell(""))
     :counter => :counter(store.new_counter())
     :stack => :stack(store.new_stack())
+    :table => :table(store.new_table())
     :checkpoint => :checkpoint(store.checkpoint())
   }
 }
@@ -265,6 +286,7 @@ fn accepts(store: Store<Text>, handle: Handle) -> Bool {
     :cell(cell) => store.has_cell(cell)
     :counter(counter) => store.has_counter(counter)
     :stack(stack) => store.has_stack(stack)
+    :table(table) => store.has_table(table)
     :checkpoint(checkpoint) => store.is_open(checkpoint)
   }
 }
@@ -278,14 +300,18 @@ fn end(ending: Ending) {
   }
 }
 
-// Whether the call is a write to the cell, counter or stack that this slot belongs to.
+// Whether the call is a write to the cell, counter, stack or key that this slot belongs to.
 spec fn Call.writes(self, place: Place<Text>) -> Bool {
   match self {
     :set(cell, _) | :update(cell, _, _) => place == cell.place<Text>()
     :set_count(counter, _) | :add(counter, _) => place == counter.place<Text>()
     :push(stack, _) | :pop(stack) | :truncate(stack, _) => stack.owns(place)
+    :put(table, key, _) | :update_key(table, key, _, _) | :remove(table, key) =>
+      place == table.place(key)
+    :clear(table) => table.owns(place)
     :attempt(calls, _) => calls.any(call => call.writes(place))
-    :checkpoint | :commit(_) | :rollback(_) | :new_cell(_) | :new_counter(_) | :new_stack => false
+    :checkpoint | :commit(_) | :rollback(_) => false
+    :new_cell(_) | :new_counter(_) | :new_stack | :new_table => false
   }
 }
 

@@ -195,7 +195,7 @@ pub spec fn StackSlots.item_at(self, position: Size) -> T? {
   if position < @slots.size { @slots[position].item } else { none }
 }
 
-// Everything that `older` has is still here, with the same id.
+// Everything that `older` has is still here, with the same id. No rank is given out again.
 pub spec fn Slots.extends(self, older: Slots<T, K>) -> Bool {
   older.cells.size <= @cells.size
     and older.counters.size <= @counters.size
@@ -204,7 +204,9 @@ pub spec fn Slots.extends(self, older: Slots<T, K>) -> Bool {
     and (every i, cell in older.cells { @cells[i].id == cell.id })
     and (every i, counter in older.counters { @counters[i].id == counter.id })
     and (every i, stack in older.stacks { @stacks[i].id == stack.id })
-    and (every i, table in older.tables { @tables[i].id == table.id })
+    and (every i, table in older.tables {
+      @tables[i].id == table.id and @tables[i].next_rank >= table.next_rank
+    })
 }
 
 // The two have the same cells, counters, stacks and tables, whatever those hold.
@@ -240,6 +242,10 @@ pub spec fn Slots.is_packed(self) -> Bool {
   every stack in @stacks { stack.is_packed() }
 }
 
+pub spec fn Slots.is_ranked(self) -> Bool {
+  every table in @tables { table.is_ranked() }
+}
+
 // A user can't tell the two apart.
 pub spec fn Slots.equals(self, other: Slots<T, K>) -> Bool {
   @has_ids_of(other)
@@ -252,6 +258,17 @@ pub spec fn Slots.differs_only_from(self, other: Slots<T, K>, index: Int, start:
   (every place: Place<K> {
     place.is_in_stack(index, start) or identical(@content(place), other.content(place))
   }) and every i, stack in other.stacks { i == index or @stacks.get(i)?.size == stack.size }
+}
+
+// The two are the same, except in the table at `index`.
+pub spec fn Slots.differs_only_in(self, other: Slots<T, K>, index: Int) -> Bool {
+  (every place: Place<K> {
+    place.is_in_table(index) or identical(@content(place), other.content(place))
+  }) and identical(@stacks, other.stacks)
+}
+
+pub spec fn Place.is_in_table(self, index: Int) -> Bool {
+  self is :entry(table, _) and table == index
 }
 
 // Whether this is in the stack at `index`, at the position `start` or above.
@@ -277,6 +294,23 @@ pub proof fn sizes_follow_items<T: Owned, K: Key + Owned + Copy>(
     }
 
     count_of_packed(stack.slots, size)
+  }
+}
+
+// A table that has the entries that it once had is in order, as it was then.
+pub proof fn ranks_follow_entries<T: Owned, K: Key + Owned + Copy>(
+  now: Slots<T, K>,
+  before: Slots<T, K>,
+) {
+  require now.equals(before) and before.is_ranked()
+  claim now.is_ranked()
+
+  prove every index, table in now.tables { table.is_ranked() } by {
+    prove every key: K {
+      identical(table.entries.get(key), before.tables[index].entries.get(key))
+    } by {
+      prove identical(now.content(:entry(index, key)), before.content(:entry(index, key)))
+    }
   }
 }
 

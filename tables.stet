@@ -62,3 +62,17 @@ pub fn TableSlots.keys(self) -> List<K> {
   positions.sort_by_int(at => @entries.value_at(at).rank)
   positions.map(at => @entries.key_at(at))
 }
+
+// The claims are written in terms of these definitions, which are never compiled.
+
+pub spec fn TableSlots.rank(self, key: K) -> Int? { @entries.get(key)?.rank }
+
+// No two keys have the same rank, and the next rank is above them all.
+pub spec fn TableSlots.is_ranked(self) -> Bool {
+  every key: K {
+    if @entries.has(key) {
+      @entries[key].rank < @next_rank
+        and every other: K { other == key or @rank(other) != @rank(key) }
+    }
+  }
+}

@@ -136,8 +136,8 @@ pub fn Trail.pop<T: Owned + Copy, K>(edit self, index: Size) -> T? {
 }
 
 pub fn Trail.put(edit self, index: Size, take key: K, take value: T) {
-  proved require @is_valid()
-  claim @is_valid()
+  proved require @is_valid() and index < @slots.tables.size
+  claim @is_valid() and @saves_just(old self, :entry(index, old key))
 
   rank = @slots.tables[index].rank_for(key)
   @write(slots.entry_content<T, K>(index, key, Entry { rank, value }))
@@ -150,7 +150,7 @@ pub fn Trail.update_key<T: Owned + Copy, K, E>(
   change: fn(edit T) fails E,
 ) fails E {
   proved require @is_valid()
-  claim @is_valid()
+  claim @is_valid() and @saves_just(old self, :entry(index, key))
 
   if @needs_save(@slots.tables[index].saved_at(key)) {
     @put(index, key, copy @slots.tables[index].entries[key].value)
@@ -161,16 +161,28 @@ pub fn Trail.update_key<T: Owned + Copy, K, E>(
 
 pub fn Trail.remove(edit self, index: Size, take key: K) {
   proved require @is_valid()
-  claim @is_valid()
+  claim @is_valid() and @saves_just(old self, :entry(index, old key))
 
   @write(slots.entry_content<T, K>(index, key, none))
 }
 
 pub fn Trail.clear(edit self, index: Size) {
-  proved require @is_valid()
-  claim @is_valid()
+  proved require @is_valid() and index < @slots.tables.size
+  claim never panics
+  claim terminates
+  claim @is_valid() and @slots.has_ids_of(old @slots) and identical(@levels, old @levels)
+  claim @slots.tables[index].entries.size == 0 and @slots.differs_only_in(old @slots, index)
+  claim @saves_just_cleared(old self, index)
 
   while @slots.tables[index].entries.size > 0 {
+    invariant @is_valid() and @slots.has_ids_of(old @slots) and identical(@levels, old @levels)
+    invariant @slots.differs_only_in(old @slots, index) and @saves_just_cleared(old self, index)
+    invariant every key: K {
+      if @slots.tables[index].entries.has(key) { (old @slots).tables[index].entries.has(key) }
+    }
+
+    decreases @slots.tables[index].entries.size
+
     entries = @slots.tables[index].entries
     @remove(index, copy entries.key_at(entries.size - 1))
   }
@@ -238,6 +250,7 @@ pub fn Trail.undo_level(edit self) {
   @slots.stacks.truncate(level.stack_count)
   @slots.tables.truncate(level.table_count)
   proof slots.sizes_follow_items(@slots, level.snapshot)
+  proof slots.ranks_follow_entries(@slots, level.snapshot)
   _ = @levels.pop()
 }
 
@@ -311,7 +324,9 @@ fn Trail.discard(edit self, at: Size) {
 // The claims are written in terms of these definitions, which are never compiled.
 
 // What holds between the store's calls.
-pub spec fn Trail.is_valid(self) -> Bool { @is_sound() and @saves_once() and @slots.is_packed() }
+pub spec fn Trail.is_valid(self) -> Bool {
+  @is_sound() and @saves_once() and @slots.is_packed() and @slots.is_ranked()
+}
 
 // What holds even in the middle of a rollback or a commit.
 spec fn Trail.is_sound(self) -> Bool {
@@ -358,6 +373,7 @@ spec fn Trail.can_restore(self, level: Level<T, K>) -> Bool {
     and @slots.extends(level.snapshot)
     and level.snapshot.is_packed()
     and level.snapshot.is_counted()
+    and level.snapshot.is_ranked()
     and (every at in 0..level.start { level.snapshot.covers(@saves[at].content.place()) })
     and (every place: Place<K> {
       if level.snapshot.covers(place) and @slots.last_save(place) < level.start {
@@ -425,6 +441,20 @@ pub spec fn Trail.saves_just_removed(self, before: Trail<T, K>, index: Int) -> B
   before.saves.size <= @saves.size <= before.saves.size + size_before - size
     and every place: Place<K> {
       (place.is_in_stack(index, size) and not place.is_in_stack(index, size_before))
+        or @slots.last_save(place) == before.slots.last_save(place)
+    }
+}
+
+// A table has lost keys. The only new saves are of those keys, one each at most.
+pub spec fn Trail.saves_just_cleared(self, before: Trail<T, K>, index: Size) -> Bool {
+  now = @slots.tables.get(index) else return false
+  then = before.slots.tables.get(index) else return false
+  before.saves.size <= @saves.size <= before.saves.size + then.entries.size - now.entries.size
+    and every place: Place<K> {
+      (place is :entry(table, key)
+          and table == index
+          and then.entries.has(key)
+          and not now.entries.has(key))
         or @slots.last_save(place) == before.slots.last_save(place)
     }
 }
