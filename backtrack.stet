@@ -518,6 +518,7 @@ pub fn Store.lookup(self, table: Table<T>, key: K) -> read T? fails StaleHandle 
 pub fn Store.keys(self, table: Table<T>) -> List<K> fails StaleHandle {
   claim never panics
   claim fails == not @has_table(table)
+  claim if succeeds { @lists(table, result) and result.size == @key_count(table) }
 
   if not @has_table(table) { fail StaleHandle {} }
   @trail.slots.tables[table.index].keys()
@@ -530,6 +531,14 @@ pub fn Store.put(edit self, table: Table<T>, take key: K, take value: T) fails S
   claim if fails { identical(self, old self) }
   claim if succeeds { identical(@lookup(table, old key), some(old value)) }
   claim @only_key_changed(old self, table, old key)
+  claim if (old self).has_key(table, old key) {
+    @rank(table, old key) == (old self).rank(table, old key)
+  } else if succeeds {
+    every other: K {
+      if (old self).has_key(table, other) { @comes_before(table, other, old key) }
+    }
+  }
+
   claim if succeeds { @trail.saves_just(old @trail, table.place(old key)) }
 
   if not @has_table(table) { fail StaleHandle {} }
@@ -753,6 +762,17 @@ internal spec fn Store.has_key(self, table: Table<T>, key: K) -> Bool {
 // Where a key stands in its table's order, or none if it's absent. Ranks can have gaps.
 internal spec fn Store.rank(self, table: Table<T>, key: K) -> Int? {
   if @has_table(table) { @trail.slots.tables[table.index].rank(key) } else { none }
+}
+
+internal spec fn Store.comes_before(self, table: Table<T>, first: K, second: K) -> Bool {
+  @rank(table, first) is some(lower) and @rank(table, second) is some(higher) and lower < higher
+}
+
+// These are just the keys that a lookup finds, each once, from the lowest rank to the highest.
+internal spec fn Store.lists(self, table: Table<T>, keys: [K]) -> Bool {
+  (every key: K { keys.has(key) == @has_key(table, key) }) and every later in 0..keys.size {
+    every at in 0..later { @comes_before(table, keys[at], keys[later]) }
+  }
 }
 
 spec fn Store.same_cell(self, other: Store<T, K>, cell: Cell<T>) -> Bool {

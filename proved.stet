@@ -41,6 +41,9 @@ pub type Handle =
 
 pub type Kind = cell | counter | stack | table | checkpoint
 
+// A table's keys, as they were listed before and after some calls.
+pub data Listings { before: List<Text>, after: List<Text> }
+
 // Whatever happens after a checkpoint, including inner commits and attempts, rolling back to it
 // gives a store that reads just like a copy made at the time. Rollback's own claim says that it
 // succeeds unless the calls closed the checkpoint.
@@ -189,6 +192,36 @@ pub fn swap_by_update(edit store: Store<Text>, cell: Cell<Text>, edit spare: Tex
   })
 }
 
+// `update_key` does the same for a key that's there, and doesn't run the closure for one that
+// isn't.
+pub fn swap_by_update_key(
+  edit store: Store<Text>,
+  table: Table<Text>,
+  key: Text,
+  edit spare: Text,
+  ending: Ending,
+) -> Bool {
+  claim never panics
+  claim if (old store).has_key(table, key) {
+    store.lookup(table, key) == old spare
+      and (old store).lookup(table, key) == spare
+      and match ending {
+        :finish => succeeds and result
+        :give_up => fails GaveUp
+        :stale => fails StaleHandle
+        :closed => fails ClosedCheckpoint
+      }
+  } else {
+    spare == old spare
+      and if store.has_table(table) { succeeds and not result } else { fails StaleHandle }
+  }
+
+  store.update_key(table, key, (edit text) => {
+    swap(edit text, edit spare)
+    end(ending)
+  })
+}
+
 // `attempt` really runs the caller's action, once, and keeps its write only if it finishes.
 pub fn swap_by_attempt(
   edit store: Store<Text>,
@@ -208,6 +241,100 @@ pub fn swap_by_attempt(
   }
 
   store.attempt((edit trial) => swap_by_update(edit trial, cell, edit spare, ending))
+}
+
+// A table lists exactly the keys that a lookup finds, each once, and has that many.
+pub fn lists_what_it_holds(store: Store<Text>, table: Table<Text>) -> List<Text> {
+  claim if store.has_table(table) {
+    succeeds
+      and result.size == store.key_count(table)
+      and result.all_distinct(key => key)
+      and every key: Text { result.has(key) == (store.lookup(table, key) is not none) }
+  }
+
+  store.keys(table)
+}
+
+// A new key is listed last, and one that was there keeps its place.
+pub fn put_adds_last(
+  edit store: Store<Text>,
+  table: Table<Text>,
+  key: Text,
+  value: Text,
+) -> Listings {
+  claim succeeds == (old store).has_table(table)
+  claim if succeeds {
+    result.after == if result.before.has(key) { result.before } else { result.before + [key] }
+  }
+
+  before = store.keys(table)
+  store.put(table, key, value)
+  after = store.keys(table)
+  proof one_listing(store, table, after, if before.has(key) { before } else { before + [key] })
+  Listings { before, after }
+}
+
+// Removing a key leaves the others in their order.
+pub fn remove_keeps_order(edit store: Store<Text>, table: Table<Text>, key: Text) -> Listings {
+  claim succeeds == (old store).has_table(table)
+  claim if succeeds { result.after == result.before.filter(other => other != key) }
+
+  before = store.keys(table)
+  _ = store.remove(table, key)
+  after = store.keys(table)
+  proof one_listing(store, table, after, before.filter(other => other != key))
+  Listings { before, after }
+}
+
+// A change in place moves no key, however it ends.
+pub fn update_keeps_order(
+  edit store: Store<Text>,
+  table: Table<Text>,
+  key: Text,
+  ending: Ending,
+) -> Listings {
+  claim succeeds == (old store).has_table(table)
+  claim if succeeds { result.after == result.before }
+
+  before = store.keys(table)
+  _ = store.update_key(table, key, (edit text) => {
+    text.add("!")
+    end(ending)
+  }) catch _ {
+    false
+  }
+
+  after = store.keys(table)
+  proof one_listing(store, table, after, before)
+  Listings { before, after }
+}
+
+// The other claims say that a table is the same after a rollback, a commit, a failed attempt or a
+// write to something else. Such a table lists the same keys, in the same order.
+pub fn same_tables_list_alike(then: Store<Text>, now: Store<Text>, table: Table<Text>) -> Listings {
+  proved require now.same_table(then, table)
+  claim succeeds == then.has_table(table)
+  claim if succeeds {
+    result.after == result.before and now.key_count(table) == then.key_count(table)
+  }
+
+  before = then.keys(table)
+  after = now.keys(table)
+  proof one_listing(now, table, after, before)
+  Listings { before, after }
+}
+
+// Whatever happens after a checkpoint, rolling back to it brings back each table's listing.
+pub fn rollback_restores_order(
+  edit store: Store<Text>,
+  table: Table<Text>,
+  calls: [Call],
+) -> Listings {
+  claim if succeeds { result.after == result.before }
+
+  then = copy store
+  rollback_matches_a_copy(edit store, calls)
+  same_tables_list_alike(then, store, table)
 }
 
 // The claims of a generic function are only proved if something calls it.
@@ -322,4 +449,12 @@ spec fn Call.closes(self, open: Checkpoint) -> Bool {
     :attempt(calls, _) => calls.any(call => call.closes(open))
     else => false
   }
+}
+
+// There's only one way to list a table.
+proof fn one_listing(store: Store<Text>, table: Table<Text>, first: [Text], second: [Text]) {
+  require store.lists(table, first) and store.lists(table, second)
+  claim first == second
+
+  same_members_sorted(first, second, (a, b) => store.comes_before(table, a, b))
 }

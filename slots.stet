@@ -195,7 +195,7 @@ pub spec fn StackSlots.item_at(self, position: Size) -> T? {
   if position < @slots.size { @slots[position].item } else { none }
 }
 
-// Everything that `older` has is still here, with the same id. No rank is given out again.
+// Everything that `older` has is still here, with the same id.
 pub spec fn Slots.extends(self, older: Slots<T, K>) -> Bool {
   older.cells.size <= @cells.size
     and older.counters.size <= @counters.size
@@ -204,9 +204,7 @@ pub spec fn Slots.extends(self, older: Slots<T, K>) -> Bool {
     and (every i, cell in older.cells { @cells[i].id == cell.id })
     and (every i, counter in older.counters { @counters[i].id == counter.id })
     and (every i, stack in older.stacks { @stacks[i].id == stack.id })
-    and (every i, table in older.tables {
-      @tables[i].id == table.id and @tables[i].next_rank >= table.next_rank
-    })
+    and (every i, table in older.tables { @tables[i].id == table.id })
 }
 
 // The two have the same cells, counters, stacks and tables, whatever those hold.
@@ -220,7 +218,14 @@ pub spec fn Slots.has_ids_of(self, other: Slots<T, K>) -> Bool {
 
 pub spec fn Slots.has_shape_of(self, other: Slots<T, K>) -> Bool {
   @has_ids_of(other)
-    and every i, stack in other.stacks { @stacks[i].slots.size == stack.slots.size }
+    and (every i, stack in other.stacks { @stacks[i].slots.size == stack.slots.size })
+    and (every i, table in other.tables { @tables[i].next_rank == table.next_rank })
+}
+
+// No table will give out a rank that it had already given out in `older`.
+pub spec fn Slots.reuses_no_rank(self, older: Slots<T, K>) -> Bool {
+  older.tables.size <= @tables.size
+    and every i, table in older.tables { @tables[i].next_rank >= table.next_rank }
 }
 
 // This much stays true of a stack in the middle of a rollback, when it may have gaps.
@@ -302,7 +307,7 @@ pub proof fn ranks_follow_entries<T: Owned, K: Key + Owned + Copy>(
   now: Slots<T, K>,
   before: Slots<T, K>,
 ) {
-  require now.equals(before) and before.is_ranked()
+  require now.equals(before) and now.reuses_no_rank(before) and before.is_ranked()
   claim now.is_ranked()
 
   prove every index, table in now.tables { table.is_ranked() } by {

@@ -58,14 +58,30 @@ pub fn out_of_ranks() -> never { panic("keys have been added to one table 2^63 t
 
 // The keys, from the lowest rank to the highest.
 pub fn TableSlots.keys(self) -> List<K> {
-  var positions = List.filled_by(@entries.size, at => at)
-  positions.sort_by_int(at => @entries.value_at(at).rank)
-  positions.map(at => @entries.key_at(at))
+  claim result.size == @entries.size
+  claim every key: K { result.has(key) == @entries.has(key) }
+  claim if @is_ranked() { result.strictly_sorted((a, b) => @comes_before(a, b)) }
+
+  var ranked = List.filled_by(@entries.size, at => (@entries.value_at(at).rank, at))
+  spec unsorted = ranked
+  ranked.sort_by_int(((rank, _)) => rank)
+  keys: List<K> = ranked.map(((_, at)) => @entries.key_at(at))
+  prove every key: K {
+    if @entries.has(key) { keys.has(key) }
+  } by {
+    if @entries.position(key) is some(at) { prove ranked.has(unsorted[at]) }
+  }
+
+  keys
 }
 
 // The claims are written in terms of these definitions, which are never compiled.
 
 pub spec fn TableSlots.rank(self, key: K) -> Int? { @entries.get(key)?.rank }
+
+pub spec fn TableSlots.comes_before(self, first: K, second: K) -> Bool {
+  @rank(first) is some(lower) and @rank(second) is some(higher) and lower < higher
+}
 
 // No two keys have the same rank, and the next rank is above them all.
 pub spec fn TableSlots.is_ranked(self) -> Bool {

@@ -371,6 +371,7 @@ spec fn Trail.can_restore(self, level: Level<T, K>) -> Bool {
     and level.stack_count == level.snapshot.stacks.size
     and level.table_count == level.snapshot.tables.size
     and @slots.extends(level.snapshot)
+    and @slots.reuses_no_rank(level.snapshot)
     and level.snapshot.is_packed()
     and level.snapshot.is_counted()
     and level.snapshot.is_ranked()
