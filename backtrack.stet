@@ -111,7 +111,7 @@ pub fn Store.checkpoint(edit self) -> Checkpoint {
 
 // Restores what was there at the checkpoint, and removes whatever was made since. It closes the
 // checkpoint, and any that are inside it.
-pub inline fn Store.rollback(edit self, checkpoint: Checkpoint) fails ClosedCheckpoint {
+pub fn Store.rollback(edit self, checkpoint: Checkpoint) fails ClosedCheckpoint {
   claim never panics
   claim terminates
   claim fails == not (old self).is_open(checkpoint)

@@ -113,6 +113,8 @@ pub inline fn Slots.exchange(edit self, take content: Content<T, K>) -> Content<
 pub inline fn Slots.restore(edit self, take content: Content<T, K>, at: Int) {
   spec place = (old content).place()
 
+  proved require @has(content.place()) and @is_counted()
+  claim never panics
   claim @has_shape_of(old self)
   claim identical(@content(place), some(old content)) and @last_save(place) == at
   claim every other: Place<K> {
@@ -123,14 +125,22 @@ pub inline fn Slots.restore(edit self, take content: Content<T, K>, at: Int) {
     other == place or @last_save(other) == (old self).last_save(other)
   }
 
-  claim if (old self).is_counted() { @is_counted() }
+  claim @is_counted()
 
-  @set_saved_at(content, at)
   match take content {
-    :cell(index, value) => @cells[index].value = value
-    :counter(index, value) => @counters[index].value = value
-    :item(index, position, item) => _ = @stacks[index].exchange(position, item)
-    :entry(slot, entry) => restore_entry(edit @tables, slot, entry)
+    :cell(index, value) => {
+      @cells[index].value = value
+      @cells[index].saved_at = at
+    }
+    :counter(index, value) => {
+      @counters[index].value = value
+      @counters[index].saved_at = at
+    }
+    :item(index, position, item) => {
+      _ = @stacks[index].exchange(position, item)
+      @stacks[index].slots[position].saved_at = at
+    }
+    :entry(slot, entry) => restore_entry(edit @tables, slot, entry, at)
   }
 }
 
@@ -139,9 +149,17 @@ fn restore_entry<T: Owned, K: Key + Owned + Copy>(
   edit all: List<TableSlots<T, K>>,
   take slot: Box<TableKey<K>>,
   take entry: Entry<T>?,
+  at: Int,
 ) {
   hint.no_inline()
   _ = all[slot.index].exchange(slot.key, entry)
+  all[slot.index].set_saved_at(slot.key, at)
+}
+
+// Keeps just the first `count` tables. It's out of line for the same reason.
+pub fn Slots.truncate_tables(edit self, count: Size) {
+  hint.no_inline()
+  @tables.truncate(count)
 }
 
 // The size is kept as the number of full slots. That way it needs no save of its own, and comes

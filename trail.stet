@@ -161,7 +161,10 @@ pub fn Trail.update_key<T: Owned + Copy, K, E>(
 
 pub fn Trail.remove(edit self, index: Size, take key: K) {
   proved require @is_valid()
+    and index < @slots.tables.size
+    and @slots.tables[index].entries.has(key)
   claim @is_valid() and @saves_just(old self, :entry(index, old key))
+  claim @slots.tables[index].entries.size == old @slots.tables[index].entries.size - 1
 
   @write(slots.entry_content<T, K>(index, key, none))
 }
@@ -202,10 +205,11 @@ inline fn Trail.write(edit self, take content: Content<T, K>) {
   }
 
   previous = @slots.saved_at(content)
-  replaced = @slots.exchange(content)
   if @needs_save(previous) {
-    @slots.set_saved_at(replaced, @saves.size)
-    @saves.push(Save { content: replaced, previous })
+    @slots.set_saved_at(content, @saves.size)
+    @saves.push(Save { content: @slots.exchange(content), previous })
+  } else {
+    _ = @slots.exchange(content)
   }
 }
 
@@ -248,7 +252,7 @@ pub fn Trail.undo_level(edit self) {
   @slots.cells.truncate(level.cell_count)
   @slots.counters.truncate(level.counter_count)
   @slots.stacks.truncate(level.stack_count)
-  @slots.tables.truncate(level.table_count)
+  if @slots.tables.size > level.table_count { @slots.truncate_tables(level.table_count) }
   proof slots.sizes_follow_items(@slots, level.snapshot)
   proof slots.ranks_follow_entries(@slots, level.snapshot)
   _ = @levels.pop()
