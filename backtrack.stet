@@ -899,13 +899,6 @@ proof fn tables_read_alike<T: Owned, K: Key + Owned + Copy>(
   }
 
   claim a.same_table(b, table)
-
-  prove every key: K { a.same_key(b, table, key) } by {
-    prove identical(
-      a.trail.slots.content(table.place(key)),
-      b.trail.slots.content(table.place(key)),
-    )
-  }
 }
 
 proof fn shortened_slots_read_alike<T: Owned, K: Key + Owned + Copy>(
