@@ -1,7 +1,7 @@
 # Notes
 
 ## Open questions about the spec
-None.
+- The ticket on tables says that a key that's gone costs no memory once the trail holds no save of it. Does that cover the trail's own spare room? For now, such a key and its value are freed and its table gives back the room, but the trail keeps room for the most saves that it has held at once, as it always has. Giving that back would slow programs that fill and roll back large levels again and again.
 
 ## Rules that must always hold
 1. Rolling back gives me exactly what was there at the checkpoint, as if I had copied the whole store. That includes stack items that I popped and replaced, and each table's keys, values and order.

@@ -1,5 +1,5 @@
 # backtrack
-Cells, counters and stacks that share one undo trail. Set a checkpoint, try something, and then keep the changes or take them back, in time proportional to what changed. A constraint solver can use it to retract guesses, and a parser to try one reading of its input.
+Cells, counters, stacks and tables that share one undo trail. Set a checkpoint, try something, and then keep the changes or take them back, in time proportional to what changed. A constraint solver can use it to retract guesses, and a parser to try one reading of its input.
 
 Add it to a Stet project with `stet add PATH/TO/THIS/FOLDER vendor/backtrack`, and then:
 
@@ -26,7 +26,7 @@ fn main() {
 }
 ```
 
-A `Store<T>` keeps a T in each cell and stack item, and an Int in each counter. For several kinds of value, make T a variant. demo/main.stet solves eight queens with it.
+A `Store<T>` keeps a T in each cell and stack item and under each key of a table, and an Int in each counter. For several kinds of value, make T a variant. demo/main.stet solves eight queens with it.
 
 ## Calls
 | Call | What it does |
@@ -42,13 +42,41 @@ A `Store<T>` keeps a T in each cell and stack item, and an Int in each counter. 
 | `new_counter(start = 0)`, `count(counter)`, `set_count(counter, n)`, `add(counter, n)` | Make, read and write a counter. `add` fails with `Overflow` if the sum doesn't fit. |
 | `new_stack()`, `push(stack, item)`, `pop(stack)`, `truncate(stack, size)` | Make and change a stack. Popping an empty one returns none. |
 | `size(stack)`, `top(stack)`, `item(stack, position)`, `items(stack)` | Read a stack. The bottom item is at 0. |
-| `has_cell(cell)`, `has_counter(counter)`, `has_stack(stack)` | Say whether a handle is still good. |
+| `new_table()`, `put(table, key, value)`, `remove(table, key)`, `clear(table)` | Make and change a table. `put` adds a key or replaces its value, and `remove` says whether the key was there. |
+| `update_key(table, key, (edit value) => …)` | Changes a key's value in place, and says whether the key was there. If it's absent, the closure doesn't run. |
+| `lookup(table, key)`, `key_count(table)`, `keys(table)` | Read a table. Looking up an absent key returns none. |
+| `has_cell(cell)`, `has_counter(counter)`, `has_stack(stack)`, `has_table(table)` | Say whether a handle is still good. |
 
 - **A commit or a rollback closes the checkpoint,** and any inside it. Using a closed one fails with `ClosedCheckpoint`, and changes nothing.
-- **A rollback removes the cells, counters and stacks that were made after its checkpoint.** Using their handles fails with `StaleHandle`, and changes nothing.
+- **A rollback removes the cells, counters, stacks and tables that were made after its checkpoint.** Using their handles fails with `StaleHandle`, and changes nothing.
 - **Handles and checkpoints are small values that you can copy, store and compare.** They have `==`, and can be a Map's key or a Set's member, whatever T is. Within one store, two are equal exactly when the same call made them, whatever they hold and even after a rollback. They belong to the store that made them, and to copies of it that are made afterward.
 - **If your program has several stores, give each its own label,** as in `Store<Int>.new(label: 1)`. A store refuses a handle from a store with another label with `StaleHandle`, and such a checkpoint with `ClosedCheckpoint`, and changes nothing. The `has_` calls and `is_open` answer false, and two handles from stores with different labels are never equal.
 - **Stores with the same label aren't told apart.** That goes for two with no label, and for a store and an earlier copy of it. One may take the other's handle or checkpoint for its own, and change the wrong thing without failing, and their handles may be equal.
+
+## A symbol table
+```stet
+import vendor/backtrack { Store }
+
+fn main() {
+  var store = Store<Text>.new()
+  symbols = store.new_table()
+  store.put(symbols, "size", "type")
+  store.put(symbols, "count", "variable")
+
+  reading = store.checkpoint()
+  _ = store.remove(symbols, "size")
+  store.put(symbols, "area", "function")
+  store.put(symbols, "size", "variable")
+  Console.print(store.keys(symbols).join(" "))  // count area size
+
+  store.rollback(reading)  // That reading of the input leaves no trace.
+  Console.print(store.keys(symbols).join(" "))  // size count
+  Console.print(store.lookup(symbols, "size") else "undeclared")  // type
+}
+```
+
+- **`keys` lists them in the order in which they were added.** A new value keeps its key's place, and a key that's removed and added again goes last. A commit changes no order, and a rollback or a failed attempt restores it.
+- **Keys are Text, unless you give the store a second type,** as in `Store<Text, (Int, Int)>` or `Store<Int, Cell<Int>>`. It can be any owned type that can be copied and be a Map's key. Keys are only compared, so a stale handle is as good as any. A table's handle is a `Table<T>`, whatever its keys are.
 
 ## Jumping back from inside an attempt
 An action may close a checkpoint that's outside its attempt, but `attempt` then fails with `ClosedCheckpoint`, and the action's own failure is lost. To jump back and keep the reason, fail with the checkpoint, and roll back to it outside the attempts:
@@ -76,14 +104,16 @@ fn main() {
 The checkpoint has to be one that was set before those attempts began, since each closes any that were set inside it.
 
 ## Cost
-Each cell, counter and stack position is saved at most once per level, even after inner levels are committed into it. A rollback takes one step for each save, each level and each thing that it removes. A commit goes over the smaller of the two levels that it joins, or over all the saves if it closes the outermost. `items` and `truncate` take a step for each item, and the other calls take constant time (amortized).
+Each cell, counter, stack position and key is saved at most once per level, even after inner levels are committed into it. A rollback takes one step for each save, each level and each thing that it removes. A commit goes over the smaller of the two levels that it joins, or over all the saves if it closes the outermost. `items` and `truncate` take a step for each item, `clear` takes one for each key that it removes, and `keys` sorts the keys that are there. The other calls take constant time (amortized, and on average where a key is hashed).
 
-An old value is moved to the trail, not copied. Only `update` and `pop` may copy one, when they're the first in their level to write that cell or stack position. `update` does so even for a cell that was made in that level. A stack keeps room for the most items that it has ever had.
+An old value is moved to the trail, not copied. Only `update`, `update_key` and `pop` may copy one, when they're the first in their level to write that cell, key or stack position. `update` does so even for a cell that was made in that level. Keys may be copied, and a Str is copied to a Text even for a lookup.
 
-With a million Int cells, test/large.stet measured about 2 ns to write a cell that's already saved, 10 ns to checkpoint, write and roll back, and 16 ns to checkpoint, write and commit.
+A stack keeps room for the most items that it has ever had, a table for the most keys, and the trail for the most saves. Apart from that, a key that's gone costs nothing once the trail holds no save of it.
+
+With a million Int cells, test/large.stet measured about 2 ns to write a cell that's already saved, 10 ns to checkpoint, write and roll back, and 16 ns to checkpoint, write and commit. With a million Text keys, it measured about 350 ns to checkpoint, add a key and commit or roll back, or 650 ns inside an outer checkpoint.
 
 ## What's proved
-The proofs are checked here for a store of Text. A program that uses the package proves the trail's own rules again for its T, which takes some seconds. A *run* is any list of calls on one store, including attempts, nested to any depth, whose actions are runs too. The laws about runs are in proved.stet.
+The proofs are checked here for a store of Text, with Text keys. A program that uses the package proves the trail's own rules again for its own types, which takes some seconds. A *run* is any list of calls on one store, including attempts, nested to any depth, whose actions are runs too. The laws about runs are in proved.stet.
 
 **Checkpoints and handles**
 - After any run, rolling back to a checkpoint that's still open gives a store that reads exactly as it did at the checkpoint.
@@ -100,7 +130,15 @@ The proofs are checked here for a store of Text. A program that uses the package
 **Reads and writes**
 - A cell or a counter reads back what was set, and a stack pushes, pops and truncates as a list does. No write changes anything else.
 - `update` runs its closure once, on the cell's value, and the cell keeps what the closure leaves, even if that fails. It fails only for a stale handle, or because its closure did.
-- Commits, rollbacks, and the calls that take a handle never panic. For `update`, that's proved with one closure, and yours may panic.
+- Commits, rollbacks, and the calls that take a handle never panic. For `update` and `update_key`, that's proved with one closure, and yours may panic. The one exception is that `put` panics once keys have been added to one table 2^63 times.
+
+**Tables**
+- What's said above of handles, labels, commits and rollbacks covers tables too. So a rollback gives each table the keys, values and order that it had, as does a failed attempt, and a commit changes none of them.
+- A new table is empty. `keys` lists exactly the keys that `lookup` finds, each once, and `key_count` is how many there are.
+- A key reads back what was put. A new key is listed last, and `put` and `update_key` leave an existing one in its place.
+- `remove` says whether the key was there, removes it, and leaves the others in their order. `clear` leaves no keys.
+- `update_key` treats a key that's there as `update` does a cell. If the key is absent, it doesn't run its closure, and neither it nor `remove` changes or saves anything.
+- Writing a key changes no other key, table, cell, counter or stack, and `clear` changes nothing outside its table.
 
 **Attempts**
 - `attempt` runs its action once. If the action returns, `attempt` returns its answer and keeps its changes.
@@ -108,8 +146,8 @@ The proofs are checked here for a store of Text. A program that uses the package
 - The exception to both is an action that closes the attempt's own checkpoint, by closing an outer one. Then `attempt` fails with a `ClosedCheckpoint` of its own, and leaves the store as the action did.
 
 **What's saved**
-- A write saves only the cell, counter or stack position that it writes, and only if a checkpoint is open and the innermost level hasn't saved that yet. So it adds one save at most, and `truncate` at most one for each item that it removes. No other call adds any, apart from the writes inside an attempt.
-- No level holds two saves of the same cell, counter or stack position. After any run, a checkpoint holds no save of a cell, counter or stack that wasn't written since it was set.
+- A write saves only the cell, counter, stack position or key that it writes, and only if a checkpoint is open and the innermost level hasn't saved that yet. So it adds one save at most, and `truncate` and `clear` at most one for each item or key that they remove. No other call adds any, apart from the writes inside an attempt.
+- No level holds two saves of the same cell, counter, stack position or key. After any run, a checkpoint holds no save of a cell, counter, stack or key that wasn't written since it was set, where `clear` counts as writing all of a table's keys.
 - A rollback takes the trail back to its size at the checkpoint.
 
 **Where the proofs stop.** Nothing says what a handle or a checkpoint refers to in another store with the same label, and the laws about runs don't cover an action that replaces its store. `checkpoint`, `attempt` and the `new_` calls aren't proved never to panic. A file that says `must not panic` can't write to a store, but `claim never panics` on your own function can rely on the calls that are proved.
@@ -119,6 +157,8 @@ The proofs are checked here for a store of Text. A program that uses the package
 - That a store of one type refuses the checkpoints of a store of another, and that a store with no label has the label 0.
 - That importers can use handles and checkpoints as keys, and can jump back from an attempt by failing with a checkpoint.
 - That values are moved and not copied.
+- That pairs and handles work as a table's keys.
+- That a key that's gone leaves nothing in its table once its saves are gone. The memory in use was measured by hand, and was the same after twenty million tried keys as after two thousand.
 - The running times. What a rollback has to restore is proved, but that it does no other work is only tested.
 
-tests/model.tests compares the store with one that's copied at each checkpoint, over generated runs with nested attempts, copied stores and the handles of a store with another label, and checks the trail's exact size after each call. test/large.stet runs the store with a million cells, items and levels.
+tests/model.tests compares the store with one that's copied at each checkpoint, over generated runs with nested attempts, copied stores and the handles of a store with another label, and checks the trail's exact size after each call. test/large.stet runs the store with a million cells, items, keys and levels.
