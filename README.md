@@ -110,7 +110,7 @@ An old value is moved to the trail, not copied. Only `update`, `update_key` and 
 
 A stack keeps room for the most items that it has ever had, a table for the most keys, and the trail for the most saves. Apart from that, a key that's gone costs nothing once the trail holds no save of it.
 
-With a million Int cells, test/large.stet measured about 2 ns to write a cell that's already saved, 10 ns to checkpoint, write and roll back, and 16 ns to checkpoint, write and commit. With a million Text keys, it measured about 350 ns to checkpoint, add a key and commit or roll back, or 650 ns inside an outer checkpoint.
+With a million Int cells, test/large.stet measured under 1 ns to write a cell that's already saved, 16 ns to checkpoint, write and roll back, and 19 ns to checkpoint, write and commit. With a million Text keys, it measured about 350 ns to checkpoint, add a key and commit or roll back, or 650 ns inside an outer checkpoint.
 
 ## What's proved
 The proofs are checked here for a store of Text, with Text keys. A program that uses the package proves the trail's own rules again for its own types, which takes some seconds. A *run* is any list of calls on one store, including attempts, nested to any depth, whose actions are runs too. The laws about runs are in proved.stet.

@@ -1,7 +1,6 @@
 // The store's current values. Each is in a slot, which also has room to note where on the trail it
 // was last saved. This module works with positions, and leaves it to the store to check handles.
 
-import hint
 import ./tables { Entry, TableSlots, unsaved }
 
 pub data Slot<V: Owned> { id: Int, value: V, saved_at: Int = unsaved }
@@ -35,7 +34,7 @@ pub type Content<T: Owned, K: Key + Owned + Copy> =
   | item(Size, Size, T?)
   | entry(Box<TableKey<K>>, Entry<T>?)
 
-// A Content keeps this in a box, so that saves are no larger in a program that has no tables.
+// A Content keeps this in a box, so that the saves of other slots needn't have room for a key.
 pub data TableKey<K: Key + Owned + Copy> { index: Size, key: K }
 
 pub fn entry_content<T: Owned, K: Key + Owned + Copy>(
@@ -140,26 +139,11 @@ pub inline fn Slots.restore(edit self, take content: Content<T, K>, at: Int) {
       _ = @stacks[index].exchange(position, item)
       @stacks[index].slots[position].saved_at = at
     }
-    :entry(slot, entry) => restore_entry(edit @tables, slot, entry, at)
+    :entry(slot, entry) => {
+      _ = @tables[slot.index].exchange(slot.key, entry)
+      @tables[slot.index].set_saved_at(slot.key, at)
+    }
   }
-}
-
-// This is kept out of line, where it doesn't slow the rollbacks of a program that has no tables.
-fn restore_entry<T: Owned, K: Key + Owned + Copy>(
-  edit all: List<TableSlots<T, K>>,
-  take slot: Box<TableKey<K>>,
-  take entry: Entry<T>?,
-  at: Int,
-) {
-  hint.no_inline()
-  _ = all[slot.index].exchange(slot.key, entry)
-  all[slot.index].set_saved_at(slot.key, at)
-}
-
-// Keeps just the first `count` tables. It's out of line for the same reason.
-pub fn Slots.truncate_tables(edit self, count: Size) {
-  hint.no_inline()
-  @tables.truncate(count)
 }
 
 // The size is kept as the number of full slots. That way it needs no save of its own, and comes

@@ -252,7 +252,12 @@ pub fn Trail.undo_level(edit self) {
   @slots.cells.truncate(level.cell_count)
   @slots.counters.truncate(level.counter_count)
   @slots.stacks.truncate(level.stack_count)
-  if @slots.tables.size > level.table_count { @slots.truncate_tables(level.table_count) }
+
+  // Most rollbacks remove no table, and those are quicker this way than with `truncate`.
+  if @slots.tables.size > level.table_count {
+    @slots.tables.remove_range(level.table_count, @slots.tables.size)
+  }
+
   proof slots.sizes_follow_items(@slots, level.snapshot)
   proof slots.ranks_follow_entries(@slots, level.snapshot)
   _ = @levels.pop()
