@@ -37,7 +37,8 @@ Stack is Equal
 Table is Equal
 Checkpoint is Equal
 
-// The handle was made after a checkpoint that has since been rolled back, or by another store.
+// The handle was made after a checkpoint that has since been rolled back, or by another store, or
+// its table has been discarded.
 pub data StaleHandle {}
 
 // The checkpoint, or one around it, has already been closed, or it's from another store.
@@ -48,7 +49,7 @@ pub data Overflow {}
 
 StaleHandle is Shown {
   fn text(self) -> Text {
-    "the handle refers to something that a rollback removed, or is from another store"
+    "the handle's target was discarded or removed by a rollback, or it's from another store"
   }
 }
 
@@ -487,11 +488,12 @@ pub fn Store.new_table(edit self) -> Table<T> {
   table
 }
 
-// Whether the table is this store's, and hasn't been removed by a rollback.
+// Whether the table is this store's, and hasn't been discarded, or removed by a rollback.
 pub fn Store.has_table(self, table: Table<T>) -> Bool {
   table.label == @label
     and @trail.slots.tables.get(table.index) is some(slots)
     and slots.id == table.id
+    and not slots.is_discarded
 }
 
 // How many keys the table has.
@@ -618,6 +620,13 @@ pub fn Store.clear(edit self, table: Table<T>) fails StaleHandle {
   if not @has_table(table) { fail StaleHandle {} }
   @trail.clear(table.index)
   proof cleared_slots_read_alike(self, old self, table)
+}
+
+// Removes a table with all its keys and values, and copies none of them. Its handle is then stale.
+// Rolling back to a checkpoint that had the table brings it back, with the same handle.
+pub fn Store.discard(edit self, table: Table<T>) fails StaleHandle {
+  if not @has_table(table) { fail StaleHandle {} }
+  @trail.discard_table(table.index)
 }
 
 // The claims are written in terms of these definitions, which are never compiled.

@@ -384,7 +384,7 @@ test "keys that are gone leave nothing in their table once their saves are gone"
 
 test "each failure says what went wrong" {
   expect "{StaleHandle {}}"
-    == "the handle refers to something that a rollback removed, or is from another store"
+    == "the handle's target was discarded or removed by a rollback, or it's from another store"
   expect "{ClosedCheckpoint {}}" == "the checkpoint is already closed, or is from another store"
   expect "{Overflow {}}" == "the counter would overflow"
 }

@@ -20,12 +20,13 @@ pub data Slots<T: Owned, K: Key + Owned + Copy> {
 }
 
 // Says which slot is meant. An item has its stack's index, and then its position in that stack.
-// An entry has its table's index, and then its key.
+// An entry has its table's index, and then its key. A table's own slot says if it's discarded.
 pub type Place<K: Key + Owned + Copy> =
   | cell(Size)
   | counter(Size)
   | item(Size, Size)
   | entry(Size, K)
+  | discarded(Size)
 
 // A place, and a value for the slot that's there.
 pub type Content<T: Owned, K: Key + Owned + Copy> =
@@ -33,6 +34,7 @@ pub type Content<T: Owned, K: Key + Owned + Copy> =
   | counter(Size, Int)
   | item(Size, Size, T?)
   | entry(Box<TableKey<K>>, Entry<T>?)
+  | discarded(Size, Bool)
 
 // A Content keeps this in a box, so that the saves of other slots needn't have room for a key.
 pub data TableKey<K: Key + Owned + Copy> { index: Size, key: K }
@@ -51,6 +53,7 @@ pub spec fn Content.place(self) -> Place<K> {
     :counter(index, _) => :counter(index)
     :item(index, position, _) => :item(index, position)
     :entry(slot, _) => :entry(slot.index, slot.key)
+    :discarded(index, _) => :discarded(index)
   }
 }
 
@@ -61,6 +64,7 @@ pub inline fn Slots.saved_at(self, content: Content<T, K>) -> Int {
     :counter(index, _) => @counters[index].saved_at
     :item(index, position, _) => @stacks[index].slots[position].saved_at
     :entry(slot, _) => @tables[slot.index].saved_at(slot.key)
+    :discarded(index, _) => @tables[index].discard_saved_at
   }
 }
 
@@ -80,6 +84,7 @@ pub inline fn Slots.set_saved_at(edit self, content: Content<T, K>, at: Int) {
     :counter(index, _) => @counters[index].saved_at = at
     :item(index, position, _) => @stacks[index].slots[position].saved_at = at
     :entry(slot, _) => @tables[slot.index].set_saved_at(slot.key, at)
+    :discarded(index, _) => @tables[index].discard_saved_at = at
   }
 }
 
@@ -105,6 +110,7 @@ pub inline fn Slots.exchange(edit self, take content: Content<T, K>) -> Content<
       replaced = @tables[slot.index].exchange(slot.key, entry)
       :entry(slot, replaced)
     }
+    :discarded(index, value) => :discarded(index, replace(edit @tables[index].is_discarded, value))
   }
 }
 
@@ -143,6 +149,10 @@ pub inline fn Slots.restore(edit self, take content: Content<T, K>, at: Int) {
       _ = @tables[slot.index].exchange(slot.key, entry)
       @tables[slot.index].set_saved_at(slot.key, at)
     }
+    :discarded(index, value) => {
+      @tables[index].is_discarded = value
+      @tables[index].discard_saved_at = at
+    }
   }
 }
 
@@ -163,7 +173,7 @@ pub spec fn Slots.covers(self, place: Place<K>) -> Bool {
     :cell(index) => index < @cells.size
     :counter(index) => index < @counters.size
     :item(index, _) => index < @stacks.size
-    :entry(index, _) => index < @tables.size
+    :entry(index, _) | :discarded(index) => index < @tables.size
   }
 }
 
@@ -179,6 +189,7 @@ pub spec fn Slots.last_save(self, place: Place<K>) -> Int {
     :counter(index) => @counters[index].saved_at
     :item(index, position) => @stacks[index].slots[position].saved_at
     :entry(index, key) => @tables[index].saves.get(key) else unsaved
+    :discarded(index) => @tables[index].discard_saved_at
   }
 }
 
@@ -190,6 +201,7 @@ pub spec fn Slots.content(self, place: Place<K>) -> Content<T, K>? {
     :counter(index) => :counter(index, @counters[index].value)
     :item(index, position) => :item(index, position, @stacks[index].item_at(position))
     :entry(index, key) => :entry(Box.of(TableKey { index, key }), @tables[index].entries.get(key))
+    :discarded(index) => :discarded(index, @tables[index].is_discarded)
   }
 }
 

@@ -18,6 +18,9 @@ pub data TableSlots<T: Owned, K: Key + Owned + Copy> {
   saves: Map<K, Int> = Map(),
   most_saves: Size = 0,  // The largest that `saves` has been since it last gave back its room.
   next_rank: Int = 0,
+  // This is a slot too. A discarded table keeps its entries in place, for a rollback to bring back.
+  is_discarded: Bool = false,
+  discard_saved_at: Int = unsaved,
 }
 
 pub fn TableSlots.saved_at(self, key: K) -> Int { @saves.get(key) else unsaved }

@@ -191,6 +191,8 @@ pub fn Trail.clear(edit self, index: Size) {
   }
 }
 
+pub fn Trail.discard_table(edit self, index: Size) { @write(:discarded(index, true)) }
+
 // Changes a slot, and moves its old value to the trail unless the innermost level has it already.
 // It's inlined so that each caller gets just the code for its own kind of slot.
 inline fn Trail.write(edit self, take content: Content<T, K>) {

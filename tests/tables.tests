@@ -191,6 +191,7 @@ fn expect_refused(edit store: Store<Int>, table: Table<Int>) {
   expect store.update_key(table, "k", (edit value) => { value = 9 }) fails StaleHandle {}
   expect store.remove(table, "k") fails StaleHandle {}
   expect store.clear(table) fails StaleHandle {}
+  expect store.discard(table) fails StaleHandle {}
 }
 
 test "keys can be pairs" {
