@@ -11,8 +11,8 @@ import ./slots { Place }
 import ./tables
 import ./trail { Trail }
 
-// Each handle has its store's label, a position and an id. A rollback frees positions for reuse,
-// but an id is only given out once, so an old handle can't reach whatever takes its place.
+// Each handle has its store's label, a position and an id. A rollback or a discard frees positions
+// for reuse, but an id is only given out once, so an old handle can't reach what takes its place.
 
 // Refers to one value in a store.
 pub type Cell<T> { label: Int, index: Size, id: Int }
@@ -483,14 +483,14 @@ pub fn Store.new_table(edit self) -> Table<T> {
   claim @same_cells(old self) and @same_counters(old self) and @same_stacks(old self)
   claim @trail.saves_nothing(old @trail)
 
-  table = Table<T> { label: @label, index: @trail.slots.tables.size, id: @new_id() }
-  @trail.add_table(table.id)
-  table
+  id = @new_id()
+  Table<T> { label: @label, index: @trail.add_table(id), id }
 }
 
 // Whether the table is this store's, and hasn't been discarded, or removed by a rollback.
 pub fn Store.has_table(self, table: Table<T>) -> Bool {
   table.label == @label
+    and @trail.slots.roster.has(table.index)
     and @trail.slots.tables.get(table.index) is some(slots)
     and slots.id == table.id
     and not slots.is_discarded

@@ -388,3 +388,16 @@ test "each failure says what went wrong" {
   expect "{ClosedCheckpoint {}}" == "the checkpoint is already closed, or is from another store"
   expect "{Overflow {}}" == "the counter would overflow"
 }
+
+test "the room of a discarded table is emptied, and used again" {
+  var store = Store<Int>.new(), blocks = List<Table<Int>>()
+  if each(false, true) { _ = store.checkpoint() }
+  for n in 0..100 {
+    blocks.push(store.new_table())
+    store.put(blocks[n], "name{n}", n)
+    if n >= 2 { store.discard(blocks[n - 2]) }
+  }
+
+  expect store.trail.slots.tables.size == 3 and store.trail_size() == 2 * store.depth()
+  expect store.trail.slots.tables.sum(table => table.entries.size) == 2
+}

@@ -1,6 +1,7 @@
 // The store's current values. Each is in a slot, which also has room to note where on the trail it
 // was last saved. This module works with positions, and leaves it to the store to check handles.
 
+import ./roster { Roster }
 import ./tables { Entry, TableSlots, unsaved }
 
 pub data Slot<V: Owned> { id: Int, value: V, saved_at: Int = unsaved }
@@ -16,7 +17,9 @@ pub data Slots<T: Owned, K: Key + Owned + Copy> {
   cells: List<Slot<T>> = [],
   counters: List<Slot<Int>> = [],
   stacks: List<StackSlots<T>> = [],
+  // Only the tables that the roster has are in use. The others have been freed.
   tables: List<TableSlots<T, K>> = [],
+  roster: Roster = Roster.new(),
 }
 
 // Says which slot is meant. An item has its stack's index, and then its position in that stack.
@@ -154,6 +157,20 @@ pub inline fn Slots.restore(edit self, take content: Content<T, K>, at: Int) {
       @tables[index].discard_saved_at = at
     }
   }
+}
+
+// Makes an empty table, in the room of a freed one if there's any, and returns its index.
+pub fn Slots.add_table(edit self, id: Int) -> Size {
+  index = @roster.add()
+  table = TableSlots<T, K> { id }
+  if index == @tables.size { @tables.push(table) } else { @tables[index] = table }
+  index
+}
+
+// Drops all that a table holds, and leaves its index for a later one.
+pub fn Slots.free_table(edit self, index: Size) {
+  @tables[index] = TableSlots { id: @tables[index].id }
+  @roster.remove(index)
 }
 
 // The size is kept as the number of full slots. That way it needs no save of its own, and comes

@@ -5,7 +5,7 @@
 // A level has at most one save for each slot, so the order of its saves doesn't matter.
 
 import ./slots { Content, ItemSlot, Place, Slot, Slots, StackSlots }
-import ./tables { Entry, TableSlots, unsaved }
+import ./tables { Entry, unsaved }
 
 // `previous` is where the same slot was saved before, which is in an outer level.
 pub data Save<T: Owned, K: Key + Owned + Copy> { content: Content<T, K>, previous: Int }
@@ -56,11 +56,11 @@ pub fn Trail.add_stack(edit self, id: Int) {
   @slots.stacks.push(StackSlots { id })
 }
 
-pub fn Trail.add_table(edit self, id: Int) {
+pub fn Trail.add_table(edit self, id: Int) -> Size {
   proved require @is_valid()
   claim @is_valid()
 
-  @slots.tables.push(TableSlots { id })
+  @slots.add_table(id)
 }
 
 pub fn Trail.set_cell(edit self, index: Size, take value: T) {
@@ -191,7 +191,25 @@ pub fn Trail.clear(edit self, index: Size) {
   }
 }
 
-pub fn Trail.discard_table(edit self, index: Size) { @write(:discarded(index, true)) }
+// A table that a rollback could bring back is only marked.
+pub fn Trail.discard_table(edit self, index: Size) {
+  if @is_new_table(index) { @free_table(index) } else { @write(:discarded(index, true)) }
+}
+
+// Whether the table was made after every open level was opened, so that no rollback needs it.
+fn Trail.is_new_table(self, index: Size) -> Bool {
+  @slots.roster.position(index) >= (@levels.last()?.table_count else 0)
+}
+
+// Frees a table that no rollback needs, along with its saves.
+fn Trail.free_table(edit self, index: Size) {
+  while @slots.tables[index].saves.size > 0 {
+    saves = @slots.tables[index].saves
+    @drop_save(saves.value_at(saves.size - 1))
+  }
+
+  @slots.free_table(index)
+}
 
 // Changes a slot, and moves its old value to the trail unless the innermost level has it already.
 // It's inlined so that each caller gets just the code for its own kind of slot.
@@ -230,7 +248,7 @@ pub fn Trail.open_level(edit self, id: Int) {
     cell_count: @slots.cells.size,
     counter_count: @slots.counters.size,
     stack_count: @slots.stacks.size,
-    table_count: @slots.tables.size,
+    table_count: @slots.roster.size,
     snapshot: proof_only(@slots),
   })
 }
@@ -254,10 +272,8 @@ pub fn Trail.undo_level(edit self) {
   @slots.cells.truncate(level.cell_count)
   @slots.counters.truncate(level.counter_count)
   @slots.stacks.truncate(level.stack_count)
-
-  // Most rollbacks remove no table, and those are quicker this way than with `truncate`.
-  if @slots.tables.size > level.table_count {
-    @slots.tables.remove_range(level.table_count, @slots.tables.size)
+  while @slots.roster.size > level.table_count {
+    @slots.free_table(@slots.roster.index_at(@slots.roster.size - 1))
   }
 
   proof slots.sizes_follow_items(@slots, level.snapshot)
@@ -287,7 +303,7 @@ pub fn Trail.merge_level(edit self) {
     while @saves.size > 0 {
       invariant @is_merging(old self)
 
-      @discard(@saves.size - 1)
+      @drop_save(@saves.size - 1)
     }
 
     return
@@ -300,7 +316,7 @@ pub fn Trail.merge_level(edit self) {
       invariant @is_merging(old self) and at <= @saves.size
       invariant every later in at..@saves.size { @saves[later].previous < outer.start }
 
-      if @saves[at].previous >= outer.start { @discard(at) }
+      if @saves[at].previous >= outer.start { @drop_save(at) }
     }
   } else {
     for at in outer.start..inner.start {
@@ -310,13 +326,13 @@ pub fn Trail.merge_level(edit self) {
       }
 
       latest = @slots.saved_at(@saves[at].content)
-      if latest >= inner.start { @discard(latest) }
+      if latest >= inner.start { @drop_save(latest) }
     }
   }
 }
 
-// Drops a save from the level that's being merged, and moves the last save into the gap.
-fn Trail.discard(edit self, at: Size) {
+// Drops a save that no rollback needs from the innermost level, and moves the last into the gap.
+fn Trail.drop_save(edit self, at: Size) {
   proved require @is_sound() and at < @saves.size
   proved require every level in @levels { level.start <= @saves[at].previous }
   proved require every later in at..@saves.size { @saves[later].previous < at }

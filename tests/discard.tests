@@ -114,6 +114,33 @@ test "an attempt's discard stays only if the attempt returns" {
   expect not store.has_table(s)
 }
 
+test "a table that's made and discarded in one level takes its saves with it, and no others" {
+  var store = Store<Text>.new()
+  cell = store.new_cell("old")
+  checkpoint = store.checkpoint()
+  s = table_of(edit store, [("a", "1"), ("b", "2")])
+  store.set(cell, "new")
+  t = table_of(edit store, [("a", "3")])
+  expect store.remove(s, "a") and store.trail_size() == 4
+
+  store.discard(s)
+  expect store.trail_size() == 2 and listing(store, t) == "a=3"
+  store.rollback(checkpoint)
+  expect store.get(cell) == "old" and not store.has_table(s) and not store.has_table(t)
+}
+
+test "a rollback removes a table that was made in the room of an older one" {
+  var store = Store<Text>.new()
+  (s, t) = (table_of(edit store, [("k", "1")]), table_of(edit store, [("k", "2")]))
+  store.discard(s)
+  checkpoint = store.checkpoint()
+  u = store.new_table()
+  expect store.trail_size() == 0
+  store.put(u, "k", "3")
+  store.rollback(checkpoint)
+  expect not store.has_table(s) and not store.has_table(u) and listing(store, t) == "k=2"
+}
+
 // This only compiles if discarding copies no value.
 unique type Ticket { seat: Int }
 
