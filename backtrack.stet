@@ -161,7 +161,7 @@ pub fn Store.commit(edit self, checkpoint: Checkpoint) fails ClosedCheckpoint {
     invariant @trail.is_valid() and @trail.slots.equals(old @trail.slots)
     invariant @trail_size() <= (old self).trail_size() and @trail.gains_no_saves(old @trail)
 
-    @trail.merge_level()
+    @trail.commit_level()
   }
 
   proof equal_slots_read_alike(self, old self)

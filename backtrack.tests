@@ -392,10 +392,13 @@ test "each failure says what went wrong" {
 test "the room of a discarded table is emptied, and used again" {
   var store = Store<Int>.new(), blocks = List<Table<Int>>()
   if each(false, true) { _ = store.checkpoint() }
+  nesting = each(0, 1, 2)
   for n in 0..100 {
+    checkpoints = List.filled_by(nesting, _ => store.checkpoint())
     blocks.push(store.new_table())
     store.put(blocks[n], "name{n}", n)
     if n >= 2 { store.discard(blocks[n - 2]) }
+    if checkpoints.first() is some(checkpoint) { store.commit(checkpoint) }
   }
 
   expect store.trail.slots.tables.size == 3 and store.trail_size() == 2 * store.depth()

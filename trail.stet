@@ -191,7 +191,7 @@ pub fn Trail.clear(edit self, index: Size) {
   }
 }
 
-// A table that a rollback could bring back is only marked.
+// A table that a rollback could bring back is only marked, and a later commit may free it.
 pub fn Trail.discard_table(edit self, index: Size) {
   if @is_new_table(index) { @free_table(index) } else { @write(:discarded(index, true)) }
 }
@@ -208,6 +208,8 @@ fn Trail.free_table(edit self, index: Size) {
     @drop_save(saves.value_at(saves.size - 1))
   }
 
+  discard_saved_at = @slots.tables[index].discard_saved_at
+  if discard_saved_at != unsaved { @drop_save(discard_saved_at) }
   @slots.free_table(index)
 }
 
@@ -290,9 +292,41 @@ fn Trail.undo_save(edit self) {
   @slots.restore(take save.content, save.previous)
 }
 
+// Closes the innermost level and keeps its changes, and frees the discarded tables that only it
+// could have brought back.
+pub fn Trail.commit_level(edit self) {
+  unneeded = @tables_kept_for_innermost()
+  @merge_level()
+  for index in unneeded { @free_table(index) }
+}
+
+// The tables that were made in the level around the innermost, or outside all levels if there's no
+// other, and have been discarded since the innermost was opened.
+fn Trail.tables_kept_for_innermost(self) -> List<Size> {
+  inner = @levels.last() else panic("the store checks that a level is open")
+  first = @levels.get(@levels.size - 2)?.table_count else 0
+  var found = List<Size>()
+
+  // As in `merge_level`, the smaller of the two levels is searched.
+  if @saves.size - inner.start < inner.table_count - first {
+    for at in inner.start..@saves.size {
+      if @saves[at].content is :discarded(index, _) and @slots.roster.position(index) >= first {
+        found.push(index)
+      }
+    }
+  } else {
+    for position in first..inner.table_count {
+      index = @slots.roster.index_at(position)
+      if @slots.tables[index].is_discarded { found.push(index) }
+    }
+  }
+
+  found
+}
+
 // Closes the innermost level, and hands its saves to the level around it. Where both have saved a
 // slot, only the outer one's save is kept.
-pub fn Trail.merge_level(edit self) {
+fn Trail.merge_level(edit self) {
   proved require @is_valid()
   claim @is_valid()
   claim identical(@levels, (old @levels)[..old @levels.size - 1])

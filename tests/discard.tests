@@ -129,6 +129,24 @@ test "a table that's made and discarded in one level takes its saves with it, an
   expect store.get(cell) == "old" and not store.has_table(s) and not store.has_table(t)
 }
 
+test "a discarded table's saves go when the last checkpoint that had it is committed" {
+  var store = Store<Text>.new()
+  outer = store.checkpoint()
+  s = table_of(edit store, [("a", "1"), ("b", "2")])
+
+  // A commit searches the outer level's tables or the inner one's saves, whichever are fewer.
+  for _ in 0..each(0, 10) { _ = store.new_table() }
+  (middle, inner) = (store.checkpoint(), store.checkpoint())
+  store.put(s, "c", "3")
+  store.discard(s)
+  store.commit(inner)
+  expect store.trail_size() == 4
+  store.commit(middle)
+  expect store.trail_size() == 0 and not store.has_table(s)
+  store.rollback(outer)
+  expect not store.has_table(s)
+}
+
 test "a rollback removes a table that was made in the room of an older one" {
   var store = Store<Text>.new()
   (s, t) = (table_of(edit store, [("k", "1")]), table_of(edit store, [("k", "2")]))
