@@ -13,7 +13,7 @@ data World {
   tables: Map<Int, List<(Text, Text)>> = Map(),  // Each is its keys and values, oldest key first.
 }
 
-type Written = cell(Int) | counter(Int) | item(Int, Int) | entry(Int, Text)
+type Written = cell(Int) | counter(Int) | item(Int, Int) | entry(Int, Text) | discard(Int)
 
 // An open checkpoint, with the world as it was then, and what its level has written since. An
 // attempt's checkpoint has no number, since nobody else is given it.
@@ -38,6 +38,17 @@ fn Model.commit(edit self, level: Size) {
   for snapshot in @snapshots.split_off(level) {
     for written in snapshot.written { @note(written) }
   }
+
+  @forget_lost_tables()
+}
+
+// A level keeps nothing of a table that's gone, unless rolling it back would bring that back.
+fn Model.forget_lost_tables(edit self) {
+  edit snapshot = @snapshots.last() else return
+  snapshot.written.retain(written => match written {
+    :entry(n, _) | :discard(n) => @world.tables.has(n) or snapshot.world.tables.has(n)
+    else => true
+  })
 }
 
 // How a closure ends, once it has made its changes. It may fail with a type of its own, or pass on
@@ -82,6 +93,7 @@ type Step =
   | update_key(u8, u8, Ending)
   | remove(u8, u8)
   | clear(u8)
+  | discard(u8)
 
 // There are only a few keys, so that steps often meet the same one.
 const all_keys: List<Text> = ["", "a", "A", "b", "ab", "a key that's too long to hash in one step"]
@@ -251,6 +263,7 @@ fn Pair.run(edit self, step: Step) {
     }
     :remove(pick, key) => @run_remove(picked(@tables.size, pick), picked_key(key))
     :clear(pick) => @run_clear(picked(@tables.size, pick))
+    :discard(pick) => @run_discard(picked(@tables.size, pick))
   }
 }
 
@@ -322,6 +335,18 @@ fn Pair.run_clear(edit self, n: Int) {
 
   @store.clear(@tables[n])
   for (key, _) in replace(edit entries, []) { @model.note(:entry(n, key)) }
+}
+
+fn Pair.run_discard(edit self, n: Int) {
+  if not @model.world.tables.has(n) {
+    expect @store.discard(@tables[n]) fails StaleHandle {}
+    return
+  }
+
+  @store.discard(@tables[n])
+  @model.world.tables.swap_remove(n)
+  @model.note(:discard(n))
+  @model.forget_lost_tables()
 }
 
 type Outcome = answered(Int) | failed(Ending)
@@ -479,6 +504,28 @@ test "they agree over long runs of nested attempts" {
   pair.unwind()
 }
 
+// Tables come and go among the other steps, so that their room is used again at every depth. The
+// runs differ in how many they make, so that a level may have more tables than saves, or fewer.
+test "they agree over long runs that discard tables" {
+  var rng = random.new(each(0..40)), pair = Pair.new()
+  new_share = 1 + rng.below(4)
+  for _ in 0..200 {
+    step: Step = match rng.below(12 + new_share) {
+      0..=6 => pair.random_step(edit rng)
+      7..=9 => :discard(u8(rng.below(8)))
+      10..=11 => :attempt(
+        [:discard(u8(rng.below(8))), :new_table, :put(0, 0, 0), pair.random_attempt(edit rng, 1)],
+        random_ending(edit rng),
+      )
+      else => :new_table
+    }
+
+    pair.run_all([step])
+  }
+
+  pair.unwind()
+}
+
 // A copy is given all the handles and checkpoints that its original had. The two then take turns,
 // so that anything that they still shared would show.
 test "a store and its copy each agree with a model of their own" (
@@ -550,6 +597,7 @@ fn Pair.expect_refusals(edit self, other: Pair) {
     expect @store.update_key(table, "a", (edit text) => text.add("?")) fails StaleHandle {}
     expect @store.remove(table, "a") fails StaleHandle {}
     expect @store.clear(table) fails StaleHandle {}
+    expect @store.discard(table) fails StaleHandle {}
   }
 
   for checkpoint in other.checkpoints {
