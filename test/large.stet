@@ -257,6 +257,89 @@ fn grow_large_entry(repeats: Int) -> Bool {
   true
 }
 
+// Makes a table for each block's names, and discards it two blocks later.
+fn discard_blocks(count: Int) -> Bool {
+  var store = Store<Int>.new(), recent = Deque<Table<Int>>()
+  globals = store.new_table()
+  store.put(globals, "g", 1)
+  var first: Table<Int>? = none, last_discarded: Table<Int>? = none
+  for n in 0..count {
+    table = store.new_table()
+    for key in ["i", "j", "total"] { store.put(table, key, n) }
+    recent.push_back(table)
+    if n == 0 { first = table }
+    if n >= 2 {
+      finished = recent.pop_front() else return false
+      store.discard(finished)
+      last_discarded = finished
+    }
+  }
+
+  for at, table in recent {
+    if store.keys(table) != ["i", "j", "total"] { return false }
+    if store.lookup(table, "total") != count - 2 + at { return false }
+  }
+
+  [first, last_discarded].all(gone => gone is some(table) and not store.has_table(table))
+    and recent.size == 2
+    and store.lookup(globals, "g") == 1
+}
+
+// Each block is an attempt inside one outer checkpoint, whose trail mustn't grow. Every fourth
+// fails, which brings back the table that it discarded.
+fn discard_blocks_in_attempts(count: Int) -> Bool {
+  var store = Store<Int>.new()
+  first = store.new_table()
+  store.put(first, "g", 1)
+  outer = store.checkpoint()
+  var latest = first
+  for n in 0..count {
+    store.attempt((edit trial) => {
+      table = trial.new_table()
+      trial.put(table, "name{n}", n)
+      trial.discard(latest)
+      if n % 4 == 1 { fail DeadEnd {} }
+      latest = table
+    }) catch DeadEnd(_) {}
+
+    if store.trail_size() != 2 { return false }
+  }
+
+  store.rollback(outer)
+  store.lookup(first, "g") == 1 and not store.has_table(latest)
+}
+
+// The innermost level discards many old tables, which the commits around it mustn't go over. The
+// outermost level has made as many, which the small commits inside it mustn't go over.
+fn discard_in_deep_nest(depth: Int) -> Bool {
+  var store = Store<Int, Int>.new()
+  outer = store.checkpoint()
+  tables = List.filled_by(2 * depth, _ => counting_table(edit store, 1))
+  nest = List.filled_by(depth, _ => store.checkpoint())
+  for table in tables[..depth] { store.discard(table) }
+  for checkpoint in reverse nest { store.commit(checkpoint) }
+  if store.trail_size() != depth { return false }
+
+  for table in tables[depth..] { store.attempt((edit trial) => trial.discard(table)) }
+  store.is_open(outer) and store.trail_size() == 0
+}
+
+// Marking a large table and bringing it back mustn't go over its keys.
+fn discard_large_table(size: Int) -> Bool {
+  var store = Store<Int, Int>.new()
+  _ = store.checkpoint()
+  table = counting_table(edit store, size)
+  for _ in 0..size {
+    checkpoint = store.checkpoint()
+    store.discard(table)
+    store.rollback(checkpoint)
+  }
+
+  if store.keys(table) != List.filled_by(size, n => n) { return false }
+  store.discard(table)
+  store.trail_size() == 0
+}
+
 fn main() {
   var store = Store<Int>.new(), cells = List<Cell<Int>>()
   for n in 0..million { cells.push(store.new_cell(n)) }
@@ -304,4 +387,8 @@ fn main() {
   measure("clear a table, and add a key", million, () => clear_again_and_again(million))
   measure("one level of a nest of keys", million, () => commit_deep_nest_of_keys(million))
   measure("grow a list in a table", million, () => grow_large_entry(million))
+  measure("make, fill and discard a table", million, () => discard_blocks(million))
+  measure("replace a table in an attempt", million, () => discard_blocks_in_attempts(million))
+  measure("discard a table in a deep nest", million, () => discard_in_deep_nest(million / 2))
+  measure("discard a large table, and roll back", million, () => discard_large_table(million))
 }
