@@ -78,6 +78,7 @@ pub type Store<T: Owned, K: Key + Owned + Copy = Text> {
   claim every pub method except [attempt, checkpoint, commit, rollback] {
     identical(@trail.levels, old @trail.levels)
   }
+  claim every pub method except [attempt, rollback] { @revives_no_table(old self) }
   claim every pub method except [attempt, truncate, clear] {
     @trail_size() <= (old self).trail_size() + 1
   }
@@ -158,10 +159,12 @@ pub fn Store.commit(edit self, checkpoint: Checkpoint) fails ClosedCheckpoint {
   while @depth() > checkpoint.index {
     invariant checkpoint.index <= @depth() <= (old self).depth()
     invariant identical(@trail.levels, (old @trail.levels)[..@depth()])
-    invariant @trail.is_valid() and @trail.slots.equals(old @trail.slots)
+    invariant @trail.is_valid() and @trail.slots.is_pruned_from(old @trail.slots)
     invariant @trail_size() <= (old self).trail_size() and @trail.gains_no_saves(old @trail)
 
+    spec before = @trail.slots
     @trail.commit_level()
+    proof slots.pruning_adds_up(@trail.slots, before, old @trail.slots)
   }
 
   proof equal_slots_read_alike(self, old self)
@@ -625,8 +628,20 @@ pub fn Store.clear(edit self, table: Table<T>) fails StaleHandle {
 // Removes a table with all its keys and values, and copies none of them. Its handle is then stale.
 // Rolling back to a checkpoint that had the table brings it back, with the same handle.
 pub fn Store.discard(edit self, table: Table<T>) fails StaleHandle {
+  claim never panics
+  claim terminates
+  claim fails == not (old self).has_table(table)
+  claim if fails { identical(self, old self) }
+  claim not @has_table(table)
+  claim every other: Table<T> { other == table or @same_table(old self, other) }
+  claim @same_cells(old self) and @same_counters(old self) and @same_stacks(old self)
+  claim every place: Place<K> {
+    place == :discarded(table.index) or @gains_no_save(old self, place)
+  }
+
   if not @has_table(table) { fail StaleHandle {} }
   @trail.discard_table(table.index)
+  proof undiscarded_slots_read_alike(self, old self, table)
 }
 
 // The claims are written in terms of these definitions, which are never compiled.
@@ -649,6 +664,15 @@ internal spec fn Table.owns<T, K: Key + Owned + Copy>(self, place: Place<K>) -> 
 
 internal spec fn Table.place<T, K: Key + Owned + Copy>(self, key: K) -> Place<K> {
   :entry(@index, key)
+}
+
+internal spec fn Table.own_place<T, K: Key + Owned + Copy>(self) -> Place<K> { :discarded(@index) }
+
+// The table is good, or has been discarded and is being kept for a rollback.
+internal spec fn Store.keeps_table(self, table: Table<T>) -> Bool {
+  table.label == @label
+    and @trail.slots.has_table(table.index)
+    and @trail.slots.tables[table.index].id == table.id
 }
 
 // The checkpoint at this depth, or one inside it, is keeping an old value of this slot.
@@ -719,10 +743,13 @@ spec fn Store.has_only_given_ids(self) -> Bool {
     and (every cell in @trail.slots.cells { @has_given(cell.id) })
     and (every counter in @trail.slots.counters { @has_given(counter.id) })
     and (every stack in @trail.slots.stacks { @has_given(stack.id) })
-    and (every table in @trail.slots.tables { @has_given(table.id) })
+    and every index: Size {
+      if @trail.slots.has_table(index) { @has_given(@trail.slots.tables[index].id) }
+    }
 }
 
-// A closed checkpoint stays closed, and a stale handle stays stale, as does another store's.
+// A closed checkpoint stays closed, and a stale handle stays stale, as does another store's. The
+// exception is a discarded table that's being kept for a rollback.
 pub spec fn Store.revives_nothing(self, before: Store<T, K>) -> Bool {
   @label == before.label
     and before.next_id <= @next_id
@@ -739,8 +766,15 @@ pub spec fn Store.revives_nothing(self, before: Store<T, K>) -> Bool {
       if before.has_given(stack.id) and @has_stack(stack) { before.has_stack(stack) }
     })
     and (every table: Table<T> {
-      if before.has_given(table.id) and @has_table(table) { before.has_table(table) }
+      if before.has_given(table.id) and @keeps_table(table) { before.keeps_table(table) }
     })
+}
+
+// No table's handle that was stale is good again.
+pub spec fn Store.revives_no_table(self, before: Store<T, K>) -> Bool {
+  every table: Table<T> {
+    if before.has_given(table.id) and @has_table(table) { before.has_table(table) }
+  }
 }
 
 // What each reading call returns, or none if it refuses the handle.
@@ -866,8 +900,21 @@ spec fn Store.only_key_changed(self, before: Store<T, K>, table: Table<T>, key: 
 }
 
 proof fn equal_slots_read_alike<T: Owned, K: Key + Owned + Copy>(a: Store<T, K>, b: Store<T, K>) {
-  require a.label == b.label and a.trail.slots.equals(b.trail.slots)
+  require a.label == b.label and a.trail.slots.is_pruned_from(b.trail.slots)
   claim a.reads_like(b)
+
+  all_but_tables_read_alike(a, b)
+  prove every table: Table<T> { a.same_table(b, table) } by {
+    if a.trail.slots.has_table(table.index) { tables_read_alike(a, b, table) }
+  }
+}
+
+proof fn all_but_tables_read_alike<T: Owned, K: Key + Owned + Copy>(
+  a: Store<T, K>,
+  b: Store<T, K>,
+) {
+  require a.label == b.label and a.trail.slots.equals_but_for_tables(b.trail.slots)
+  claim a.same_cells(b) and a.same_counters(b) and a.same_stacks(b)
 
   prove every cell: Cell<T> { a.same_cell(b, cell) } by {
     prove identical(
@@ -893,8 +940,6 @@ proof fn equal_slots_read_alike<T: Owned, K: Key + Owned + Copy>(a: Store<T, K>,
       )
     }
   }
-
-  prove every table: Table<T> { a.same_table(b, table) } by { tables_read_alike(a, b, table) }
 }
 
 proof fn tables_read_alike<T: Owned, K: Key + Owned + Copy>(
@@ -902,7 +947,11 @@ proof fn tables_read_alike<T: Owned, K: Key + Owned + Copy>(
   b: Store<T, K>,
   table: Table<T>,
 ) {
-  require a.label == b.label and a.trail.slots.has_ids_of(b.trail.slots)
+  require a.label == b.label and a.keeps_table(table) == b.keeps_table(table)
+  require identical(
+    a.trail.slots.content(:discarded(table.index)),
+    b.trail.slots.content(:discarded(table.index)),
+  )
   require every key: K {
     identical(a.trail.slots.content(table.place(key)), b.trail.slots.content(table.place(key)))
   }
@@ -964,6 +1013,23 @@ proof fn cleared_slots_read_alike<T: Owned, K: Key + Owned + Copy>(
     prove identical(a.content(:counter(counter.index)), b.content(:counter(counter.index)))
   }
 
+  prove identical(a.content(:discarded(table.index)), b.content(:discarded(table.index)))
+  prove every other: Table<T> { other == table or now.same_table(before, other) } by {
+    if other.index != table.index { tables_read_alike(now, before, other) }
+  }
+}
+
+proof fn undiscarded_slots_read_alike<T: Owned, K: Key + Owned + Copy>(
+  now: Store<T, K>,
+  before: Store<T, K>,
+  table: Table<T>,
+) {
+  require now.label == before.label and before.has_table(table)
+  require now.trail.slots.has_only_discarded(before.trail.slots, table.index)
+  claim now.same_cells(before) and now.same_counters(before) and now.same_stacks(before)
+  claim every other: Table<T> { other == table or now.same_table(before, other) }
+
+  all_but_tables_read_alike(now, before)
   prove every other: Table<T> { other == table or now.same_table(before, other) } by {
     if other.index != table.index { tables_read_alike(now, before, other) }
   }

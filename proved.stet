@@ -30,6 +30,7 @@ pub type Call =
   | update_key(Table<Text>, Text, Text, Ending)
   | remove(Table<Text>, Text)
   | clear(Table<Text>)
+  | discard(Table<Text>)
 
 // Anything that a store hands out.
 pub type Handle =
@@ -395,6 +396,7 @@ fn make(edit store: Store<Text>, call: Call) {
     })
     :remove(table, key) => _ = store.remove(table, key)
     :clear(table) => store.clear(table)
+    :discard(table) => store.discard(table)
   }
 }
 
@@ -436,6 +438,7 @@ spec fn Call.writes(self, place: Place<Text>) -> Bool {
     :put(table, key, _) | :update_key(table, key, _, _) | :remove(table, key) =>
       place == table.place(key)
     :clear(table) => table.owns(place)
+    :discard(table) => place == table.own_place<Text>()
     :attempt(calls, _) => calls.any(call => call.writes(place))
     :checkpoint | :commit(_) | :rollback(_) => false
     :new_cell(_) | :new_counter(_) | :new_stack | :new_table => false

@@ -8,6 +8,9 @@ pub type Roster {
   positions: List<Size>,
   pub readonly size: Size,
 }
+  claim @size <= @indexes.size == @positions.size
+  claim every position, index in @indexes { @positions.get(index) == position }
+  claim every index, position in @positions { @indexes.get(position) == index }
 
 pub fn Roster.new() -> Roster { Roster { indexes: [], positions: [], size: 0 } }
 
@@ -22,6 +25,11 @@ pub fn Roster.index_at(self, position: Size) -> Size { @indexes[position] }
 
 // Puts a free index at the end of the row, and returns it. If none is free, it's the next number.
 pub fn Roster.add(edit self) -> Size {
+  claim @starts_with(old self) and @size == old @size + 1
+  claim @has(result) and @position(result) == old @size
+  claim every other: Size { other == result or @has(other) == (old self).has(other) }
+  claim @capacity() == max((old self).capacity(), @size) and result <= (old self).capacity()
+
   if @size == @indexes.size {
     @indexes.push(@size)
     @positions.push(@size)
@@ -33,8 +41,39 @@ pub fn Roster.add(edit self) -> Size {
 
 // Frees an index, and moves the last of the row into the gap.
 pub fn Roster.remove(edit self, index: Size) {
+  proved require @has(index)
+  claim never panics
+  claim @size == old @size - 1 and @capacity() == (old self).capacity()
+  claim every other: Size { @has(other) == (other != index and (old self).has(other)) }
+
+  // Those before the gap stay where they are, and none joins them.
+  claim every other: Size {
+    if @has(other) {
+      @position(other) == (old self).position(other)
+        or @position(other) == (old self).position(index) < (old self).position(other)
+    }
+  }
+
   @size -= 1
   last = @indexes[@size]
   @indexes.swap(@positions[index], @size)
   @positions.swap(index, last)
+}
+
+// The claims are written in terms of these definitions, which are never compiled.
+
+// How many indexes there are, in use or free.
+pub spec fn Roster.capacity(self) -> Int { @positions.size }
+
+// Whether the index is among the first `count` of the row.
+pub spec fn Roster.has_among(self, index: Size, count: Int) -> Bool {
+  @has(index) and @position(index) < count
+}
+
+// This row begins with the whole of `older`'s.
+pub spec fn Roster.starts_with(self, older: Roster) -> Bool {
+  older.size <= @size and every index: Size {
+    older.has(index) == @has_among(index, older.size)
+      and if older.has(index) { @position(index) == older.position(index) }
+  }
 }

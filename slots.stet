@@ -74,6 +74,7 @@ pub inline fn Slots.saved_at(self, content: Content<T, K>) -> Int {
 pub inline fn Slots.set_saved_at(edit self, content: Content<T, K>, at: Int) {
   spec place = content.place()
 
+  proved require @covers(content.place())
   claim @has_shape_of(old self) and @last_save(place) == at
   claim every other: Place<K> {
     other == place or @last_save(other) == (old self).last_save(other)
@@ -95,6 +96,7 @@ pub inline fn Slots.set_saved_at(edit self, content: Content<T, K>, at: Int) {
 pub inline fn Slots.exchange(edit self, take content: Content<T, K>) -> Content<T, K> {
   spec place = (old content).place()
 
+  proved require @covers(content.place())
   claim @has_shape_of(old self) and result.place() == place
   claim identical(some(result), (old self).content(place))
   claim identical(@content(place), some(old content))
@@ -169,8 +171,40 @@ pub fn Slots.add_table(edit self, id: Int) -> Size {
 
 // Drops all that a table holds, and leaves its index for a later one.
 pub fn Slots.free_table(edit self, index: Size) {
+  proved require @has_table(index)
+  claim never panics
+  claim @has_only_lost_tables(old self) and @roster.size == old @roster.size - 1
+  claim every other: Size {
+    @has_table(other) == (other != index and (old self).has_table(other))
+  }
+
   @tables[index] = TableSlots { id: @tables[index].id }
   @roster.remove(index)
+}
+
+// Frees all but the first `count` tables of the roster.
+pub fn Slots.truncate_tables(edit self, count: Size) {
+  proved require count <= @roster.size and @roster.capacity() == @tables.size
+  claim never panics
+  claim terminates
+  claim @has_only_lost_tables(old self)
+  claim (old @roster).starts_with(@roster) and @roster.size == count
+
+  while @roster.size > count {
+    invariant @has_only_lost_tables(old self)
+    invariant (old @roster).starts_with(@roster) and @roster.size >= count
+    decreases @roster.size
+
+    @free_table(@roster.index_at(@roster.size - 1))
+  }
+}
+
+// Whether the table is discarded but not yet freed, and is at `first` or later in the roster.
+pub fn Slots.is_discarded_from(self, index: Size, first: Size) -> Bool {
+  @tables.get(index) is some(table)
+    and table.is_discarded
+    and @roster.has(index)
+    and @roster.position(index) >= first
 }
 
 // The size is kept as the number of full slots. That way it needs no save of its own, and comes
@@ -190,8 +224,13 @@ pub spec fn Slots.covers(self, place: Place<K>) -> Bool {
     :cell(index) => index < @cells.size
     :counter(index) => index < @counters.size
     :item(index, _) => index < @stacks.size
-    :entry(index, _) | :discarded(index) => index < @tables.size
+    :entry(index, _) | :discarded(index) => @has_table(index)
   }
+}
+
+// Whether there's a table at this index that hasn't been freed. It may have been discarded.
+pub spec fn Slots.has_table(self, index: Size) -> Bool {
+  index < @tables.size and @roster.has(index)
 }
 
 // Whether there's a slot at this place.
@@ -228,14 +267,20 @@ pub spec fn StackSlots.item_at(self, position: Size) -> T? {
 
 // Everything that `older` has is still here, with the same id.
 pub spec fn Slots.extends(self, older: Slots<T, K>) -> Bool {
+  @extends_all_but_tables(older) and @roster.starts_with(older.roster) and every index: Size {
+    if older.has_table(index) {
+      @has_table(index) and @tables[index].id == older.tables[index].id
+    }
+  }
+}
+
+spec fn Slots.extends_all_but_tables(self, older: Slots<T, K>) -> Bool {
   older.cells.size <= @cells.size
     and older.counters.size <= @counters.size
     and older.stacks.size <= @stacks.size
-    and older.tables.size <= @tables.size
     and (every i, cell in older.cells { @cells[i].id == cell.id })
     and (every i, counter in older.counters { @counters[i].id == counter.id })
     and (every i, stack in older.stacks { @stacks[i].id == stack.id })
-    and (every i, table in older.tables { @tables[i].id == table.id })
 }
 
 // The two have the same cells, counters, stacks and tables, whatever those hold.
@@ -243,20 +288,26 @@ pub spec fn Slots.has_ids_of(self, other: Slots<T, K>) -> Bool {
   @cells.size == other.cells.size
     and @counters.size == other.counters.size
     and @stacks.size == other.stacks.size
-    and @tables.size == other.tables.size
+    and @roster.size == other.roster.size
+    and (every index: Size { @has_table(index) == other.has_table(index) })
     and @extends(other)
 }
 
 pub spec fn Slots.has_shape_of(self, other: Slots<T, K>) -> Bool {
   @has_ids_of(other)
+    and identical(@roster, other.roster)
+    and @tables.size == other.tables.size
     and (every i, stack in other.stacks { @stacks[i].slots.size == stack.slots.size })
     and (every i, table in other.tables { @tables[i].next_rank == table.next_rank })
 }
 
 // No table will give out a rank that it had already given out in `older`.
 pub spec fn Slots.reuses_no_rank(self, older: Slots<T, K>) -> Bool {
-  older.tables.size <= @tables.size
-    and every i, table in older.tables { @tables[i].next_rank >= table.next_rank }
+  every index: Size {
+    if older.has_table(index) {
+      index < @tables.size and @tables[index].next_rank >= older.tables[index].next_rank
+    }
+  }
 }
 
 // This much stays true of a stack in the middle of a rollback, when it may have gaps.
@@ -279,7 +330,9 @@ pub spec fn Slots.is_packed(self) -> Bool {
 }
 
 pub spec fn Slots.is_ranked(self) -> Bool {
-  every table in @tables { table.is_ranked() }
+  every index: Size {
+    if @has_table(index) { @tables[index].is_ranked() }
+  }
 }
 
 // A user can't tell the two apart.
@@ -287,6 +340,66 @@ pub spec fn Slots.equals(self, other: Slots<T, K>) -> Bool {
   @has_ids_of(other)
     and (every place: Place<K> { identical(@content(place), other.content(place)) })
     and (every i, stack in other.stacks { @stacks[i].size == stack.size })
+}
+
+// The two have the same cells, counters and stacks, which hold the same.
+pub spec fn Slots.equals_but_for_tables(self, other: Slots<T, K>) -> Bool {
+  @cells.size == other.cells.size
+    and @counters.size == other.counters.size
+    and @stacks.size == other.stacks.size
+    and @extends_all_but_tables(other)
+    and (every place: Place<K> {
+      place is :entry(_, _) | :discarded(_) or identical(@content(place), other.content(place))
+    })
+    and (every i, stack in other.stacks { @stacks[i].size == stack.size })
+}
+
+// Each table that's here was in `before`, with the same id.
+pub spec fn Slots.gains_no_table(self, before: Slots<T, K>) -> Bool {
+  every index: Size {
+    if @has_table(index) {
+      before.has_table(index) and @tables[index].id == before.tables[index].id
+    }
+  }
+}
+
+// This is the same as `before`, except that some discarded tables may have been freed.
+pub spec fn Slots.is_pruned_from(self, before: Slots<T, K>) -> Bool {
+  @equals_but_for_tables(before)
+    and @gains_no_table(before)
+    and (every index: Size {
+      if before.has_table(index) { @has_table(index) or before.tables[index].is_discarded }
+    })
+    and every place: Place<K> {
+      if @covers(place) { identical(@content(place), before.content(place)) }
+    }
+}
+
+// This is the same as `before`, except that the table at `index` is discarded, and may be freed.
+pub spec fn Slots.has_only_discarded(self, before: Slots<T, K>, index: Size) -> Bool {
+  @equals_but_for_tables(before)
+    and @gains_no_table(before)
+    and (if @has_table(index) { @tables[index].is_discarded })
+    and (every other: Size {
+      other == index or @has_table(other) == before.has_table(other)
+    })
+    and every place: Place<K> {
+      place.is_in_table(index)
+        or place == :discarded(index)
+        or identical(@content(place), before.content(place))
+    }
+}
+
+// Some tables may have been freed, and nothing else has changed.
+pub spec fn Slots.has_only_lost_tables(self, before: Slots<T, K>) -> Bool {
+  identical(self, Slots { ..before, tables: @tables, roster: @roster })
+    and @tables.size == before.tables.size
+    and @roster.capacity() == before.roster.capacity()
+    and every index: Size {
+      if @has_table(index) {
+        before.has_table(index) and identical(@tables[index], before.tables[index])
+      }
+    }
 }
 
 // The two are the same, except in the stack at `index`, from the position `start` up.
@@ -341,9 +454,11 @@ pub proof fn ranks_follow_entries<T: Owned, K: Key + Owned + Copy>(
   require now.equals(before) and now.reuses_no_rank(before) and before.is_ranked()
   claim now.is_ranked()
 
-  prove every index, table in now.tables { table.is_ranked() } by {
+  prove every index: Size {
+    if now.has_table(index) { now.tables[index].is_ranked() }
+  } by {
     prove every key: K {
-      identical(table.entries.get(key), before.tables[index].entries.get(key))
+      identical(now.tables[index].entries.get(key), before.tables[index].entries.get(key))
     } by {
       prove identical(now.content(:entry(index, key)), before.content(:entry(index, key)))
     }
@@ -357,5 +472,38 @@ proof fn count_of_packed<T: Owned>(slots: [ItemSlot<T>], size: Int) {
 
   if slots.size > 0 {
     count_of_packed(slots[..slots.size - 1], min(size, slots.size - 1))
+  }
+}
+
+// What's left after some tables are freed is as it was.
+pub proof fn others_outlast_tables<T: Owned, K: Key + Owned + Copy>(
+  now: Slots<T, K>,
+  before: Slots<T, K>,
+) {
+  require now.has_only_lost_tables(before)
+  claim every place: Place<K> {
+    if now.covers(place) {
+      before.covers(place)
+        and now.has(place) == before.has(place)
+        and now.last_save(place) == before.last_save(place)
+        and identical(now.content(place), before.content(place))
+    }
+  }
+}
+
+pub proof fn pruning_adds_up<T: Owned, K: Key + Owned + Copy>(
+  last: Slots<T, K>,
+  middle: Slots<T, K>,
+  first: Slots<T, K>,
+) {
+  require last.is_pruned_from(middle) and middle.is_pruned_from(first)
+  claim last.is_pruned_from(first)
+
+  prove every index: Size {
+    if middle.has_table(index) {
+      middle.tables[index].is_discarded == first.tables[index].is_discarded
+    }
+  } by {
+    prove identical(middle.content(:discarded(index)), first.content(:discarded(index)))
   }
 }

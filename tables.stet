@@ -3,6 +3,8 @@
 // Stands for a position on the trail, where there's no save to point to. It's before every level.
 pub const unsaved = -1
 
+type Saved = Int where it != unsaved
+
 // Room for this many saves is kept, so that small levels don't allocate it again and again.
 const spare_saves = 64
 
@@ -15,7 +17,7 @@ pub data Entry<T: Owned> { rank: Int, value: T }
 pub data TableSlots<T: Owned, K: Key + Owned + Copy> {
   id: Int,
   entries: Map<K, Entry<T>> = Map(),
-  saves: Map<K, Int> = Map(),
+  saves: Map<K, Saved> = Map(),
   most_saves: Size = 0,  // The largest that `saves` has been since it last gave back its room.
   next_rank: Int = 0,
   // This is a slot too. A discarded table keeps its entries in place, for a rollback to bring back.

@@ -64,7 +64,7 @@ pub fn Trail.add_table(edit self, id: Int) -> Size {
 }
 
 pub fn Trail.set_cell(edit self, index: Size, take value: T) {
-  proved require @is_valid()
+  proved require @is_valid() and index < @slots.cells.size
   claim @is_valid() and @saves_just(old self, :cell(index))
 
   @write(:cell(index, value))
@@ -84,7 +84,7 @@ pub fn Trail.update_cell<T: Owned + Copy, K, E>(edit self, index: Size, change: 
 fn apply<T: Owned, E>(edit value: T, change: fn(edit T) fails E) fails E { change(edit value) }
 
 pub fn Trail.set_counter(edit self, index: Size, value: Int) {
-  proved require @is_valid()
+  proved require @is_valid() and index < @slots.counters.size
   claim @is_valid() and @saves_just(old self, :counter(index))
 
   @write(:counter(index, value))
@@ -136,7 +136,7 @@ pub fn Trail.pop<T: Owned + Copy, K>(edit self, index: Size) -> T? {
 }
 
 pub fn Trail.put(edit self, index: Size, take key: K, take value: T) {
-  proved require @is_valid() and index < @slots.tables.size
+  proved require @is_valid() and @slots.has_table(index)
   claim @is_valid() and @saves_just(old self, :entry(index, old key))
 
   rank = @slots.tables[index].rank_for(key)
@@ -149,7 +149,7 @@ pub fn Trail.update_key<T: Owned + Copy, K, E>(
   key: K,
   change: fn(edit T) fails E,
 ) fails E {
-  proved require @is_valid()
+  proved require @is_valid() and @slots.has_table(index)
   claim @is_valid() and @saves_just(old self, :entry(index, key))
 
   if @needs_save(@slots.tables[index].saved_at(key)) {
@@ -160,9 +160,7 @@ pub fn Trail.update_key<T: Owned + Copy, K, E>(
 }
 
 pub fn Trail.remove(edit self, index: Size, take key: K) {
-  proved require @is_valid()
-    and index < @slots.tables.size
-    and @slots.tables[index].entries.has(key)
+  proved require @is_valid() and @slots.has_table(index) and @slots.tables[index].entries.has(key)
   claim @is_valid() and @saves_just(old self, :entry(index, old key))
   claim @slots.tables[index].entries.size == old @slots.tables[index].entries.size - 1
 
@@ -170,7 +168,7 @@ pub fn Trail.remove(edit self, index: Size, take key: K) {
 }
 
 pub fn Trail.clear(edit self, index: Size) {
-  proved require @is_valid() and index < @slots.tables.size
+  proved require @is_valid() and @slots.has_table(index)
   claim never panics
   claim terminates
   claim @is_valid() and @slots.has_ids_of(old @slots) and identical(@levels, old @levels)
@@ -193,24 +191,96 @@ pub fn Trail.clear(edit self, index: Size) {
 
 // A table that a rollback could bring back is only marked, and a later commit may free it.
 pub fn Trail.discard_table(edit self, index: Size) {
-  if @is_new_table(index) { @free_table(index) } else { @write(:discarded(index, true)) }
+  proved require @is_valid() and @slots.has_table(index)
+  claim never panics
+  claim terminates
+  claim @is_valid() and identical(@levels, old @levels)
+  claim @slots.has_only_discarded(old @slots, index) and @saves.size <= old @saves.size + 1
+  claim every place: Place<K> {
+    place == :discarded(index) or @gains_no_save(old self, place)
+  }
+
+  @write(:discarded(index, true))
+  spec marked = @slots
+  if @is_new_table(index) { @free_table(index) }
+  prove identical(marked.content(:discarded(index)), some(Content<T, K>.discarded(index, true)))
 }
 
 // Whether the table was made after every open level was opened, so that no rollback needs it.
 fn Trail.is_new_table(self, index: Size) -> Bool {
-  @slots.roster.position(index) >= (@levels.last()?.table_count else 0)
+  @slots.roster.position(index) >= @tables_before(@levels.size)
 }
+
+// How many tables were made before the last of the first `depth` levels was opened.
+fn Trail.tables_before(self, depth: Int) -> Size { @levels.get(depth - 1)?.table_count else 0 }
 
 // Frees a table that no rollback needs, along with its saves.
 fn Trail.free_table(edit self, index: Size) {
+  proved require @is_valid() and @can_free(index)
+  claim never panics
+  claim terminates
+  claim @is_valid() and identical(@levels, old @levels) and @slots.is_pruned_from(old @slots)
+  claim every other: Size {
+    @slots.has_table(other) == (other != index and (old @slots).has_table(other))
+  }
+
+  claim every other: Size {
+    other == index or @can_free(other) == (old self).can_free(other)
+  }
+
+  claim @saves.size <= old @saves.size and @gains_no_saves(old self)
+
+  @drop_saves_of(index)
+  prove identical(@slots.content(:discarded(index)), (old @slots).content(:discarded(index)))
+  spec emptied = self
+  @slots.free_table(index)
+  proof slots.others_outlast_tables(@slots, emptied.slots)
+  prove every level in @levels { @slots.extends(level.snapshot) }
+  prove every save in @saves { @slots.covers(save.content.place()) }
+  prove @is_linked()
+  prove every level in @levels { @can_restore(level) }
+  prove @slots.is_pruned_from(emptied.slots)
+  proof slots.pruning_adds_up(@slots, emptied.slots, old @slots)
+}
+
+fn Trail.drop_saves_of(edit self, index: Size) {
+  proved require @is_valid() and @slots.has_table(index)
+  proved require every level in @levels { not level.snapshot.has_table(index) }
+  claim never panics
+  claim terminates
+  claim @is_valid() and @has_only_dropped_saves(old self)
+  claim @slots.last_save(:discarded(index)) == unsaved
+  claim every key: K { @slots.last_save(:entry(index, key)) == unsaved }
+
   while @slots.tables[index].saves.size > 0 {
+    invariant @is_valid() and @has_only_dropped_saves(old self)
+    decreases @saves.size
+
     saves = @slots.tables[index].saves
-    @drop_save(saves.value_at(saves.size - 1))
+    at = saves.value_at(saves.size - 1)
+    prove @slots.last_save(:entry(index, saves.key_at(saves.size - 1))) == at
+    @drop_save_of_new(at)
   }
 
   discard_saved_at = @slots.tables[index].discard_saved_at
-  if discard_saved_at != unsaved { @drop_save(discard_saved_at) }
-  @slots.free_table(index)
+  prove @slots.last_save(:discarded(index)) == discard_saved_at
+  if discard_saved_at != unsaved { @drop_save_of_new(discard_saved_at) }
+}
+
+// Drops the save of a slot that no open level had, which is the only save of that slot.
+fn Trail.drop_save_of_new(edit self, at: Size) {
+  spec place = (old @saves)[at].content.place()
+
+  proved require @is_valid() and at < @saves.size
+  proved require every level in @levels { not level.snapshot.covers(@saves[at].content.place()) }
+  claim never panics
+  claim @is_valid() and @has_only_dropped_saves(old self) and @saves.size == old @saves.size - 1
+  claim @slots.last_save(place) == unsaved
+  claim every other: Place<K> {
+    if (old @slots).last_save(other) == unsaved { @slots.last_save(other) == unsaved }
+  }
+
+  @drop_save(at)
 }
 
 // Changes a slot, and moves its old value to the trail unless the innermost level has it already.
@@ -218,7 +288,7 @@ fn Trail.free_table(edit self, index: Size) {
 inline fn Trail.write(edit self, take content: Content<T, K>) {
   spec place_written = (old content).place()
 
-  proved require @is_sound() and @saves_once()
+  proved require @is_sound() and @saves_once() and @slots.covers(content.place())
   claim @is_sound() and @saves_once() and @saves_just(old self, place_written)
   claim identical(@levels, old @levels) and @slots.has_shape_of(old @slots)
   claim identical(@slots.content(place_written), some(old content))
@@ -274,10 +344,10 @@ pub fn Trail.undo_level(edit self) {
   @slots.cells.truncate(level.cell_count)
   @slots.counters.truncate(level.counter_count)
   @slots.stacks.truncate(level.stack_count)
-  while @slots.roster.size > level.table_count {
-    @slots.free_table(@slots.roster.index_at(@slots.roster.size - 1))
-  }
-
+  spec restored = @slots
+  @slots.truncate_tables(level.table_count)
+  proof slots.others_outlast_tables(@slots, restored)
+  prove @slots.has_ids_of(level.snapshot)
   proof slots.sizes_follow_items(@slots, level.snapshot)
   proof slots.ranks_follow_entries(@slots, level.snapshot)
   _ = @levels.pop()
@@ -295,27 +365,61 @@ fn Trail.undo_save(edit self) {
 // Closes the innermost level and keeps its changes, and frees the discarded tables that only it
 // could have brought back.
 pub fn Trail.commit_level(edit self) {
+  proved require @is_valid() and @levels.size > 0
+  claim never panics
+  claim terminates
+  claim @is_valid()
+  claim identical(@levels, (old @levels)[..old @levels.size - 1])
+  claim @slots.is_pruned_from(old @slots)
+  claim @saves.size <= old @saves.size and @gains_no_saves(old self)
+
   unneeded = @tables_kept_for_innermost()
   @merge_level()
-  for index in unneeded { @free_table(index) }
+  for at, index in unneeded {
+    invariant @is_valid() and identical(@levels, (old @levels)[..old @levels.size - 1])
+    invariant @slots.is_pruned_from(old @slots)
+    invariant @saves.size <= old @saves.size and @gains_no_saves(old self)
+    invariant every later in at..unneeded.size { @can_free(unneeded[later]) }
+
+    spec before = @slots
+    @free_table(index)
+    proof slots.pruning_adds_up(@slots, before, old @slots)
+  }
 }
 
 // The tables that were made in the level around the innermost, or outside all levels if there's no
 // other, and have been discarded since the innermost was opened.
 fn Trail.tables_kept_for_innermost(self) -> List<Size> {
+  proved require @is_valid() and @levels.size > 0
+  claim never panics
+  claim result.all_distinct(index => index)
+  claim every index in result {
+    @slots.is_discarded_from(index, @tables_before(@levels.size - 1))
+  }
+
   inner = @levels.last() else panic("the store checks that a level is open")
-  first = @levels.get(@levels.size - 2)?.table_count else 0
+  first = @tables_before(@levels.size - 1)
   var found = List<Size>()
 
   // As in `merge_level`, the smaller of the two levels is searched.
   if @saves.size - inner.start < inner.table_count - first {
     for at in inner.start..@saves.size {
-      if @saves[at].content is :discarded(index, _) and @slots.roster.position(index) >= first {
+      invariant found.all_distinct(index => index)
+      invariant every index in found {
+        @slots.is_discarded_from(index, first) and @slots.last_save(:discarded(index)) < at
+      }
+
+      if @saves[at].content is :discarded(index, _) and @slots.is_discarded_from(index, first) {
         found.push(index)
       }
     }
   } else {
     for position in first..inner.table_count {
+      invariant found.all_distinct(index => index)
+      invariant every index in found {
+        @slots.is_discarded_from(index, first) and @slots.roster.position(index) < position
+      }
+
       index = @slots.roster.index_at(position)
       if @slots.tables[index].is_discarded { found.push(index) }
     }
@@ -368,7 +472,11 @@ fn Trail.merge_level(edit self) {
 // Drops a save that no rollback needs from the innermost level, and moves the last into the gap.
 fn Trail.drop_save(edit self, at: Size) {
   proved require @is_sound() and at < @saves.size
-  proved require every level in @levels { level.start <= @saves[at].previous }
+  proved require every level in @levels {
+    level.start <= @saves[at].previous
+      or (level.start <= at and not level.snapshot.covers(@saves[at].content.place()))
+  }
+
   proved require every later in at..@saves.size { @saves[later].previous < at }
   claim @is_sound() and identical(@levels, old @levels)
   claim @slots.equals(old @slots) and @slots.has_shape_of(old @slots)
@@ -393,6 +501,7 @@ pub spec fn Trail.is_valid(self) -> Bool {
 spec fn Trail.is_sound(self) -> Bool {
   @is_linked()
     and @slots.is_counted()
+    and @slots.roster.capacity() == @slots.tables.size
     and (every level in @levels { @can_restore(level) })
     and every inner in 0..@levels.size {
       every outer in 0..inner {
@@ -430,7 +539,8 @@ spec fn Trail.can_restore(self, level: Level<T, K>) -> Bool {
     and level.cell_count == level.snapshot.cells.size
     and level.counter_count == level.snapshot.counters.size
     and level.stack_count == level.snapshot.stacks.size
-    and level.table_count == level.snapshot.tables.size
+    and level.table_count == level.snapshot.roster.size
+    and level.snapshot.roster.capacity() == level.snapshot.tables.size
     and @slots.extends(level.snapshot)
     and @slots.reuses_no_rank(level.snapshot)
     and level.snapshot.is_packed()
@@ -477,6 +587,19 @@ spec fn Trail.is_merging(self, before: Trail<T, K>) -> Bool {
     and every at in start..@saves.size {
       before.slots.last_save(@saves[at].content.place()) >= start
     }
+}
+
+// The table has been discarded, and no open level had it.
+spec fn Trail.can_free(self, index: Size) -> Bool {
+  @slots.is_discarded_from(index, @tables_before(@levels.size))
+}
+
+spec fn Trail.has_only_dropped_saves(self, before: Trail<T, K>) -> Bool {
+  identical(@levels, before.levels)
+    and @slots.equals(before.slots)
+    and @slots.has_shape_of(before.slots)
+    and @saves.size <= before.saves.size
+    and @gains_no_saves(before)
 }
 
 // The level at this depth, or one inside it, has a save of this place.
