@@ -633,6 +633,7 @@ pub fn Store.discard(edit self, table: Table<T>) fails StaleHandle {
   claim fails == not (old self).has_table(table)
   claim if fails { identical(self, old self) }
   claim not @has_table(table)
+  claim if succeeds { @keeps_table(table) == (old self).has_checkpoint_with(table) }
   claim every other: Table<T> { other == table or @same_table(old self, other) }
   claim @same_cells(old self) and @same_counters(old self) and @same_stacks(old self)
   claim every place: Place<K> {
@@ -673,6 +674,11 @@ internal spec fn Store.keeps_table(self, table: Table<T>) -> Bool {
   table.label == @label
     and @trail.slots.has_table(table.index)
     and @trail.slots.tables[table.index].id == table.id
+}
+
+// This good table was made before some checkpoint that's still open.
+internal spec fn Store.has_checkpoint_with(self, table: Table<T>) -> Bool {
+  @trail.has_level_with(table.index)
 }
 
 // The checkpoint at this depth, or one inside it, is keeping an old value of this slot.

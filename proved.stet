@@ -111,6 +111,36 @@ pub fn removed_for_good(
   handles
 }
 
+// A discarded table that no open checkpoint had is gone, whatever happens later.
+pub fn discarded_for_good(edit store: Store<Text>, table: Table<Text>, calls: [Call]) {
+  claim succeeds == (old store).has_table(table)
+  claim if succeeds and not (old store).has_checkpoint_with(table) { not store.has_table(table) }
+
+  store.discard(table)
+  make_all(edit store, calls)
+}
+
+// Whatever happens after a discard, even a rollback that undoes it, the old handle neither equals a
+// later table's nor reaches that table.
+pub fn discarded_reaches_no_other(
+  edit store: Store<Text>,
+  table: Table<Text>,
+  calls: [Call],
+  key: Text,
+) -> Table<Text> {
+  claim succeeds == (old store).has_table(table)
+  claim if succeeds {
+    result != table and store.has_table(result) and not store.has_key(result, key)
+  }
+
+  store.discard(table)
+  make_all(edit store, calls)
+  later = store.new_table()
+  store.put(table, key, "") catch _ {}
+  store.discard(table) catch _ {}
+  later
+}
+
 // Whatever two stores with different labels have done, neither accepts what the other makes. Each
 // call's own claims say that it fails on what isn't accepted, and changes nothing.
 pub fn other_labels_are_refused(

@@ -195,6 +195,7 @@ pub fn Trail.discard_table(edit self, index: Size) {
   claim never panics
   claim terminates
   claim @is_valid() and identical(@levels, old @levels)
+  claim @slots.has_table(index) == (old self).has_level_with(index)
   claim @slots.has_only_discarded(old @slots, index) and @saves.size <= old @saves.size + 1
   claim every place: Place<K> {
     place == :discarded(index) or @gains_no_save(old self, place)
@@ -587,6 +588,11 @@ spec fn Trail.is_merging(self, before: Trail<T, K>) -> Bool {
     and every at in start..@saves.size {
       before.slots.last_save(@saves[at].content.place()) >= start
     }
+}
+
+// The table at this index was made before some open level.
+pub spec fn Trail.has_level_with(self, index: Size) -> Bool {
+  any level in @levels { level.snapshot.has_table(index) }
 }
 
 // The table has been discarded, and no open level had it.
