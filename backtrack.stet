@@ -157,6 +157,7 @@ pub fn Store.commit(edit self, checkpoint: Checkpoint) fails ClosedCheckpoint {
 
   if not @is_open(checkpoint) { fail ClosedCheckpoint {} }
   while @depth() > checkpoint.index {
+    // Each pass closes one level, and changes no slot but to free discarded tables.
     invariant checkpoint.index <= @depth() <= (old self).depth()
     invariant identical(@trail.levels, (old @trail.levels)[..@depth()])
     invariant @trail.is_valid() and @trail.slots.is_pruned_from(old @trail.slots)

@@ -191,8 +191,6 @@ pub fn Slots.truncate_tables(edit self, count: Size) {
   claim (old @roster).starts_with(@roster) and @roster.size == count
 
   while @roster.size > count {
-    invariant @has_only_lost_tables(old self)
-    invariant (old @roster).starts_with(@roster) and @roster.size >= count
     decreases @roster.size
 
     @free_table(@roster.index_at(@roster.size - 1))

@@ -232,16 +232,11 @@ fn Trail.free_table(edit self, index: Size) {
   claim @saves.size <= old @saves.size and @gains_no_saves(old self)
 
   @drop_saves_of(index)
-  prove identical(@slots.content(:discarded(index)), (old @slots).content(:discarded(index)))
-  spec emptied = self
+  spec emptied = @slots
   @slots.free_table(index)
-  proof slots.others_outlast_tables(@slots, emptied.slots)
+  proof slots.others_outlast_tables(@slots, emptied)
   prove every level in @levels { @slots.extends(level.snapshot) }
-  prove every save in @saves { @slots.covers(save.content.place()) }
-  prove @is_linked()
   prove every level in @levels { @can_restore(level) }
-  prove @slots.is_pruned_from(emptied.slots)
-  proof slots.pruning_adds_up(@slots, emptied.slots, old @slots)
 }
 
 fn Trail.drop_saves_of(edit self, index: Size) {
@@ -405,7 +400,6 @@ fn Trail.tables_kept_for_innermost(self) -> List<Size> {
   // As in `merge_level`, the smaller of the two levels is searched.
   if @saves.size - inner.start < inner.table_count - first {
     for at in inner.start..@saves.size {
-      invariant found.all_distinct(index => index)
       invariant every index in found {
         @slots.is_discarded_from(index, first) and @slots.last_save(:discarded(index)) < at
       }
@@ -416,7 +410,6 @@ fn Trail.tables_kept_for_innermost(self) -> List<Size> {
     }
   } else {
     for position in first..inner.table_count {
-      invariant found.all_distinct(index => index)
       invariant every index in found {
         @slots.is_discarded_from(index, first) and @slots.roster.position(index) < position
       }
