@@ -33,7 +33,7 @@ A `Store<T>` keeps a T in each cell and stack item and under each key of a table
 |-|-|
 | `Store<T>.new(label = 0)` | Makes an empty store. Its label is any Int, which never changes, and a copy keeps it. |
 | `checkpoint()` | Opens a checkpoint, inside any that are open. |
-| `rollback(checkpoint)` | Restores what was there, and removes whatever was made since. |
+| `rollback(checkpoint)` | Restores what was there, including discarded tables, and removes whatever was made since. |
 | `commit(checkpoint)` | Keeps the changes. An outer checkpoint can still take them back. |
 | `attempt((edit trial) => …)` | Runs a closure under its own checkpoint. It commits if the closure returns, even with none or false, and rolls back if it fails. |
 | `is_open(checkpoint)`, `depth()`, `trail_size()` | Say whether a checkpoint is open, how many are, and how many old values they keep. |
@@ -45,11 +45,12 @@ A `Store<T>` keeps a T in each cell and stack item and under each key of a table
 | `new_table()`, `put(table, key, value)`, `remove(table, key)`, `clear(table)` | Make and change a table. `put` adds a key or replaces its value, and `remove` says whether the key was there. |
 | `update_key(table, key, (edit value) => …)` | Changes a key's value in place, and says whether the key was there. If it's absent, the closure doesn't run. |
 | `lookup(table, key)`, `key_count(table)`, `keys(table)` | Read a table. Looking up an absent key returns none. |
+| `discard(table)` | Removes a table, with all its keys and values. |
 | `has_cell(cell)`, `has_counter(counter)`, `has_stack(stack)`, `has_table(table)` | Say whether a handle is still good. |
 
 - **A commit or a rollback closes the checkpoint,** and any inside it. Using a closed one fails with `ClosedCheckpoint`, and changes nothing.
 - **A rollback removes the cells, counters, stacks and tables that were made after its checkpoint.** Using their handles fails with `StaleHandle`, and changes nothing.
-- **Handles and checkpoints are small values that you can copy, store and compare.** They have `==`, and can be a Map's key or a Set's member, whatever T is. Within one store, two are equal exactly when the same call made them, whatever they hold and even after a rollback. They belong to the store that made them, and to copies of it that are made afterward.
+- **Handles and checkpoints are small values that you can copy, store and compare.** They have `==`, and can be a Map's key or a Set's member, whatever T is. Within one store, two are equal exactly when the same call made them, whatever they hold and even after a rollback or a discard. They belong to the store that made them, and to copies of it that are made afterward.
 - **If your program has several stores, give each its own label,** as in `Store<Int>.new(label: 1)`. A store refuses a handle from a store with another label with `StaleHandle`, and such a checkpoint with `ClosedCheckpoint`, and changes nothing. The `has_` calls and `is_open` answer false, and two handles from stores with different labels are never equal.
 - **Stores with the same label aren't told apart.** That goes for two with no label, and for a store and an earlier copy of it. One may take the other's handle or checkpoint for its own, and change the wrong thing without failing, and their handles may be equal.
 
@@ -78,6 +79,32 @@ fn main() {
 - **`keys` lists them in the order in which they were added.** A new value keeps its key's place, and a key that's removed and added again goes last. A commit changes no order, and a rollback or a failed attempt restores it.
 - **Keys are Text, unless you give the store a second type,** as in `Store<Text, (Int, Int)>` or `Store<Int, Cell<Int>>`. It can be any owned type that can be copied and be a Map's key. Keys are only compared, so a stale handle is as good as any. A table's handle is a `Table<T>`, whatever its keys are.
 
+## Discarding a table
+`clear` leaves a table in the store, with its room. Once a table is of no more use, discard it:
+
+```stet
+import vendor/backtrack { Store }
+
+fn main() {
+  var store = Store<Text>.new()
+  block = store.new_table()
+  store.put(block, "i", "variable")
+
+  reading = store.checkpoint()
+  store.discard(block)
+  Console.print("{store.has_table(block)}")  // false
+
+  store.rollback(reading)  // The block hadn't ended after all.
+  Console.print(store.lookup(block, "i") else "undeclared")  // variable
+  store.discard(block)  // No checkpoint is open, so this frees it.
+}
+```
+
+- **A table can be empty or full, and tables can be discarded in any order.** Nothing else changes, and no value is copied.
+- **Its handle is then stale.** Every call by it, including another `discard`, fails with `StaleHandle` and changes nothing. It can still be compared and used as a key, and it never reaches a later table or equals a later table's handle.
+- **Rolling back to a checkpoint that had the table brings it back,** with its keys, values and order, and the same handle is good again. So does a failed attempt that discarded it.
+- **Its memory is freed as soon as no open checkpoint had it.** That's at once if no checkpoint is open, or if the table was made since the innermost one. Otherwise the table is kept, and counts as one save, until the last checkpoint that had it is committed. Its saves are freed with it, so making, filling and discarding tables doesn't make the store grow, even inside a checkpoint.
+
 ## Jumping back from inside an attempt
 An action may close a checkpoint that's outside its attempt, but `attempt` then fails with `ClosedCheckpoint`, and the action's own failure is lost. To jump back and keep the reason, fail with the checkpoint, and roll back to it outside the attempts:
 
@@ -104,13 +131,13 @@ fn main() {
 The checkpoint has to be one that was set before those attempts began, since each closes any that were set inside it.
 
 ## Cost
-Each cell, counter, stack position and key is saved at most once per level, even after inner levels are committed into it. A rollback takes one step for each save, each level and each thing that it removes. A commit goes over the smaller of the two levels that it joins, or over all the saves if it closes the outermost. `items` and `truncate` take a step for each item, `clear` takes one for each key that it removes, and `keys` sorts the keys that are there. The other calls take constant time (amortized, and on average where a key is hashed).
+Each cell, counter, stack position and key is saved at most once per level, even after inner levels are committed into it. A rollback takes one step for each save, each level and each thing that it removes. A commit goes over the smaller of the two levels that it joins, counting their saves and new tables, or over all the saves if it closes the outermost. `items` and `truncate` take a step for each item, `clear` takes one for each key that it removes, and `keys` sorts the keys that are there. The `discard` or commit that frees a table takes a step for each of its keys and saves. The other calls take constant time (amortized, and on average where a key is hashed).
 
 An old value is moved to the trail, not copied. Only `update`, `update_key` and `pop` may copy one, when they're the first in their level to write that cell, key or stack position. `update` does so even for a cell that was made in that level. Keys may be copied, and a Str is copied to a Text even for a lookup.
 
-A stack keeps room for the most items that it has ever had, a table for the most keys, and the trail for the most saves. Apart from that, a key that's gone costs nothing once the trail holds no save of it.
+A stack keeps room for the most items that it has ever had, a table for the most keys, the trail for the most saves, and the store for the most tables that it has kept at once. Apart from that, a key that's gone costs nothing once the trail holds no save of it, and nor does a table that's been freed.
 
-With a million Int cells, test/large.stet measured under 1 ns to write a cell that's already saved, 16 ns to checkpoint, write and roll back, and 19 ns to checkpoint, write and commit. With a million Text keys, it measured about 350 ns to checkpoint, add a key and commit or roll back, or 650 ns inside an outer checkpoint.
+With a million Int cells, test/large.stet measured under 1 ns to write a cell that's already saved, 16 ns to checkpoint, write and roll back, and 19 ns to checkpoint, write and commit. With a million Text keys, it measured about 350 ns to checkpoint, add a key and commit or roll back, or 650 ns inside an outer checkpoint. Making a table, setting three keys and discarding it took about 150 ns.
 
 ## What's proved
 The proofs are checked here for a store of Text, with Text keys. A program that uses the package proves the trail's own rules again for its own types, which takes some seconds. A *run* is any list of calls on one store, including attempts, nested to any depth, whose actions are runs too. The laws about runs are in proved.stet.
@@ -140,13 +167,19 @@ The proofs are checked here for a store of Text, with Text keys. A program that 
 - `update_key` treats a key that's there as `update` does a cell. If the key is absent, it doesn't run its closure, and neither it nor `remove` changes or saves anything.
 - Writing a key changes no other key, table, cell, counter or stack, and `clear` changes nothing outside its table.
 
+**Discarding**
+- `discard` is refused exactly when the handle is stale, and then changes nothing. Otherwise the handle becomes stale, and no other table, cell, counter or stack changes.
+- Runs include discards. So a rollback or a failed attempt brings back the tables that were discarded since its checkpoint, as they were, and a commit brings back none.
+- No call but `rollback` and `attempt` makes a stale table's handle good again. If a table is discarded when no open checkpoint had it, its handle stays stale after any run.
+- After any run, a discarded table's handle doesn't equal a new table's, and setting a key or discarding by it leaves that table alone.
+
 **Attempts**
 - `attempt` runs its action once. If the action returns, `attempt` returns its answer and keeps its changes.
 - If the action is a run and then fails, the store is as it was: its values, its handles, its open checkpoints and the size of its trail. `attempt` passes the failure on, even if that's `StaleHandle` or `ClosedCheckpoint`.
 - The exception to both is an action that closes the attempt's own checkpoint, by closing an outer one. Then `attempt` fails with a `ClosedCheckpoint` of its own, and leaves the store as the action did.
 
 **What's saved**
-- A write saves only the cell, counter, stack position or key that it writes, and only if a checkpoint is open and the innermost level hasn't saved that yet. So it adds one save at most, and `truncate` and `clear` at most one for each item or key that they remove. No other call adds any, apart from the writes inside an attempt.
+- A write saves only the cell, counter, stack position or key that it writes, and only if a checkpoint is open and the innermost level hasn't saved that yet. So it adds one save at most, and `truncate` and `clear` at most one for each item or key that they remove. `discard` adds one at most. No other call adds any, apart from the writes inside an attempt.
 - No level holds two saves of the same cell, counter, stack position or key. After any run, a checkpoint holds no save of a cell, counter, stack or key that wasn't written since it was set, where `clear` counts as writing all of a table's keys.
 - A rollback takes the trail back to its size at the checkpoint.
 
@@ -156,9 +189,10 @@ The proofs are checked here for a store of Text, with Text keys. A program that 
 - That handles and checkpoints work in a copy of their store, which keeps its label, and that the copy and its original then leave each other alone.
 - That a store of one type refuses the checkpoints of a store of another, and that a store with no label has the label 0.
 - That importers can use handles and checkpoints as keys, and can jump back from an attempt by failing with a checkpoint.
-- That values are moved and not copied.
-- That pairs and handles work as a table's keys.
+- That values are moved and not copied, and that `discard` copies none.
+- That pairs and handles work as a table's keys, even the handles of discarded tables.
 - That a key that's gone leaves nothing in its table once its saves are gone. The memory in use was measured by hand, and was the same after twenty million tried keys as after two thousand.
+- That a discarded table's keys, values and saves are freed, that a commit frees the tables that only its checkpoint had, and that their room is used again. The memory in use was measured by hand, and was the same after thirty million tables as after a thousand, with and without checkpoints.
 - The running times. What a rollback has to restore is proved, but that it does no other work is only tested.
 
-tests/model.tests compares the store with one that's copied at each checkpoint, over generated runs with nested attempts, copied stores and the handles of a store with another label, and checks the trail's exact size after each call. test/large.stet runs the store with a million cells, items, keys and levels.
+tests/model.tests compares the store with one that's copied at each checkpoint, over generated runs with nested attempts, discarded tables, copied stores and the handles of a store with another label, and checks the trail's exact size after each call. test/large.stet runs the store with a million cells, items, keys, tables and levels.
