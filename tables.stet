@@ -3,6 +3,7 @@
 // Stands for a position on the trail, where there's no save to point to. It's before every level.
 pub const unsaved = -1
 
+// Where on the trail a key was last saved. A key with no save has none of these.
 type Saved = Int where it != unsaved
 
 // Room for this many saves is kept, so that small levels don't allocate it again and again.
