@@ -140,7 +140,9 @@ A stack keeps room for the most items that it has ever had, a table for the most
 With a million Int cells, test/large.stet measured under 1 ns to write a cell that's already saved, 16 ns to checkpoint, write and roll back, and 19 ns to checkpoint, write and commit. With a million Text keys, it measured about 350 ns to checkpoint, add a key and commit or roll back, or 650 ns inside an outer checkpoint. Making a table, setting three keys and discarding it took about 150 ns.
 
 ## What's proved
-The proofs are checked here for a store of Text, with Text keys. A program that uses the package proves the trail's own rules again for its own types, which takes some seconds. A *run* is any list of calls on one store, including attempts, nested to any depth, whose actions are runs too. The laws about runs are in proved.stet.
+The rules below are proved for a store of Text with Text keys, and for the closures in proved.stet. Other types and closures run the same code, but proving your program doesn't prove these rules for them. It only checks the package's internal consistency again, which can take up to a minute the first time.
+
+A *run* is any list of calls on one store, including attempts, nested to any depth, whose actions are runs too. A *save* is an old value on the trail, and a *level* is the part of the trail from one open checkpoint to the next.
 
 **Checkpoints and handles**
 - After any run, rolling back to a checkpoint that's still open gives a store that reads exactly as it did at the checkpoint.
@@ -157,7 +159,7 @@ The proofs are checked here for a store of Text, with Text keys. A program that 
 **Reads and writes**
 - A cell or a counter reads back what was set, and a stack pushes, pops and truncates as a list does. No write changes anything else.
 - `update` runs its closure once, on the cell's value, and the cell keeps what the closure leaves, even if that fails. It fails only for a stale handle, or because its closure did.
-- Commits, rollbacks, and the calls that take a handle never panic. For `update` and `update_key`, that's proved with one closure, and yours may panic. The one exception is that `put` panics once keys have been added to one table 2^63 times.
+- Commits, rollbacks, and the calls that take a handle never panic, except that `put` does once keys have been added to one table 2^63 times. A closure of yours may still panic.
 
 **Tables**
 - What's said above of handles, labels, commits and rollbacks covers tables too. So a rollback gives each table the keys, values and order that it had, as does a failed attempt, and a commit changes none of them.
@@ -174,8 +176,8 @@ The proofs are checked here for a store of Text, with Text keys. A program that 
 - After any run, a discarded table's handle doesn't equal a new table's, and setting a key or discarding by it leaves that table alone.
 
 **Attempts**
-- `attempt` runs its action once. If the action returns, `attempt` returns its answer and keeps its changes.
-- If the action is a run and then fails, the store is as it was: its values, its handles, its open checkpoints and the size of its trail. `attempt` passes the failure on, even if that's `StaleHandle` or `ClosedCheckpoint`.
+- `attempt` runs its action once. If the action returns, `attempt` succeeds and keeps its changes.
+- If the action is a run and then fails, the store is as it was: its values, its handles, its open checkpoints and the size of its trail. `attempt` fails with the same type of failure, even if that's `StaleHandle` or `ClosedCheckpoint`.
 - The exception to both is an action that closes the attempt's own checkpoint, by closing an outer one. Then `attempt` fails with a `ClosedCheckpoint` of its own, and leaves the store as the action did.
 
 **What's saved**
@@ -183,11 +185,16 @@ The proofs are checked here for a store of Text, with Text keys. A program that 
 - No level holds two saves of the same cell, counter, stack position or key. After any run, a checkpoint holds no save of a cell, counter, stack or key that wasn't written since it was set, where `clear` counts as writing all of a table's keys.
 - A rollback takes the trail back to its size at the checkpoint.
 
-**Where the proofs stop.** Nothing says what a handle or a checkpoint refers to in another store with the same label, and the laws about runs don't cover an action that replaces its store. `checkpoint`, `attempt` and the `new_` calls aren't proved never to panic. A file that says `must not panic` can't write to a store, but `claim never panics` on your own function can rely on the calls that are proved.
+**Where the proofs stop**
+- Nothing says what a handle or a checkpoint refers to in another store with the same label.
+- A run never replaces its store, in an attempt or outside one. If you put back an earlier copy, a handle that was made since the copy may equal a later one, and reach what that holds.
+- `checkpoint`, `attempt` and the `new_` calls aren't proved never to panic.
+- A file that says `must not panic` can't write to a store, but `claim never panics` on your own function can rely on the calls that are proved. If it calls `put`, add `except [tables.out_of_ranks]`.
 
 **Only tested**
 - That handles and checkpoints work in a copy of their store, which keeps its label, and that the copy and its original then leave each other alone.
 - That a store of one type refuses the checkpoints of a store of another, and that a store with no label has the label 0.
+- That `attempt` hands back its action's answer, and whatever a failure holds. The proved actions return nothing, and their failures hold nothing.
 - That importers can use handles and checkpoints as keys, and can jump back from an attempt by failing with a checkpoint.
 - That values are moved and not copied, and that `discard` copies none.
 - That pairs and handles work as a table's keys, even the handles of discarded tables.
