@@ -107,6 +107,7 @@ pub fn removed_for_good(
   checkpoint = store.checkpoint()
   handles = (store.new_cell(""), store.new_counter(), store.new_stack(), store.new_table())
   store.rollback(checkpoint)
+  prove not store.keeps_table(handles.3)  // Without this step, the proof takes a long search.
   make_all(edit store, calls)
   handles
 }

@@ -40,7 +40,8 @@ pub type Content<T: Owned, K: Key + Owned + Copy> =
   | discarded(Size, Bool)
 
 // A Content keeps this in a box, so that the saves of other slots needn't have room for a key.
-pub data TableKey<K: Key + Owned + Copy> { index: Size, key: K }
+// Once it's on the trail, `note` is the position of the key's note in its table's `saves`.
+pub data TableKey<K: Key + Owned + Copy> { index: Size, key: K, note: Size = 0 }
 
 pub fn entry_content<T: Owned, K: Key + Owned + Copy>(
   index: Size,
@@ -60,6 +61,21 @@ pub spec fn Content.place(self) -> Place<K> {
   }
 }
 
+const no_note = -1
+
+pub spec fn Content.note(self) -> Int {
+  if self is :entry(slot, _) { slot.note } else { no_note }
+}
+
+// Just the place and the value, as `Slots.content` gives them.
+pub spec fn Content.without_note(self) -> Content<T, K> {
+  if self is :entry(slot, entry) {
+    :entry(Box.of(TableKey { index: slot.index, key: slot.key }), entry)
+  } else {
+    self
+  }
+}
+
 // Where the slot that this content is for was last saved.
 pub inline fn Slots.saved_at(self, content: Content<T, K>) -> Int {
   match content {
@@ -75,13 +91,7 @@ pub inline fn Slots.set_saved_at(edit self, content: Content<T, K>, at: Int) {
   spec place = content.place()
 
   proved require @covers(content.place())
-  claim @has_shape_of(old self) and @last_save(place) == at
-  claim every other: Place<K> {
-    other == place or @last_save(other) == (old self).last_save(other)
-  }
-
-  claim every other: Place<K> { identical(@content(other), (old self).content(other)) }
-  claim if (old self).is_counted() { @is_counted() }
+  claim @has_only_noted(old self, place, at)
 
   match content {
     :cell(index, _) => @cells[index].saved_at = at
@@ -92,14 +102,60 @@ pub inline fn Slots.set_saved_at(edit self, content: Content<T, K>, at: Int) {
   }
 }
 
+// Notes that this content's slot is being saved at `at`. A key's content is told where its note is.
+pub inline fn Slots.note_save(edit self, edit content: Content<T, K>, at: Size) {
+  spec place = (old content).place()
+
+  proved require @covers(content.place())
+  claim @has_only_noted(old self, place, at)
+  claim content.place() == place and content.note() == @note(place)
+  claim identical(content.without_note(), (old content).without_note())
+  claim if (old self).last_save(place) == unsaved {
+    every other: Place<K> {
+      if (old self).last_save(other) != unsaved { not @is_noted_no_later(place, other) }
+    }
+  }
+
+  if edit content is :entry(slot, _) {
+    slot.note = @tables[slot.index].note_save(slot.key, at)
+  } else {
+    @set_saved_at(content, at)
+  }
+}
+
+// This is `saved_at` for a content that's on the trail. It doesn't read a key, which may be long.
+pub inline fn Slots.latest_save(self, saved: Content<T, K>) -> Int {
+  proved require @has(saved.place()) and saved.note() == @note(saved.place())
+  claim result == @last_save(saved.place())
+
+  if saved is :entry(slot, _) {
+    @tables[slot.index].saves.value_at(slot.note)
+  } else {
+    @saved_at(saved)
+  }
+}
+
+// Notes that a slot's latest save has moved to `at`. This doesn't read a key either.
+pub inline fn Slots.move_save(edit self, saved: Content<T, K>, at: Size) {
+  proved require @has(saved.place()) and saved.note() == @note(saved.place())
+  claim @has_only_noted(old self, saved.place(), at)
+
+  if saved is :entry(slot, _) {
+    @tables[slot.index].saves.value_at(slot.note) = at
+  } else {
+    @set_saved_at(saved, at)
+  }
+}
+
 // Puts a value in its slot, and returns what was there.
 pub inline fn Slots.exchange(edit self, take content: Content<T, K>) -> Content<T, K> {
   spec place = (old content).place()
 
   proved require @covers(content.place())
   claim @has_shape_of(old self) and result.place() == place
-  claim identical(some(result), (old self).content(place))
-  claim identical(@content(place), some(old content))
+  claim identical(some(result.without_note()), (old self).content(place))
+  claim identical(@content(place), some((old content).without_note()))
+  claim result.note() == (old content).note() and @has_notes_of(old self)
   claim every other: Place<K> {
     other == place or identical(@content(other), (old self).content(other))
   }
@@ -126,7 +182,8 @@ pub inline fn Slots.restore(edit self, take content: Content<T, K>, at: Int) {
   proved require @has(content.place()) and @is_counted()
   claim never panics
   claim @has_shape_of(old self)
-  claim identical(@content(place), some(old content)) and @last_save(place) == at
+  claim identical(@content(place), some((old content).without_note())) and @last_save(place) == at
+  claim @moves_notes_for(old self, place, at)
   claim every other: Place<K> {
     other == place or identical(@content(other), (old self).content(other))
   }
@@ -245,6 +302,49 @@ pub spec fn Slots.last_save(self, place: Place<K>) -> Int {
     :entry(index, key) => @tables[index].saves.get(key) else unsaved
     :discarded(index) => @tables[index].discard_saved_at
   }
+}
+
+// Where a key's note is in its table's `saves`. Other slots have none, and nor does an unsaved key.
+pub spec fn Slots.note(self, place: Place<K>) -> Int {
+  if place is :entry(index, key) and @has_table(index) {
+    @tables[index].saves.position(key) else no_note
+  } else {
+    no_note
+  }
+}
+
+// The two are keys of one table, and the note of the first is no later than the second's.
+pub spec fn Slots.is_noted_no_later(self, first: Place<K>, second: Place<K>) -> Bool {
+  first is :entry(index, _) and second.is_in_table(index) and @note(first) <= @note(second)
+}
+
+pub spec fn Slots.has_notes_of(self, other: Slots<T, K>) -> Bool {
+  every place: Place<K> { @note(place) == other.note(place) }
+}
+
+// This place's last save has been set to `at`. Each note stays where it is, unless the place's own
+// was removed, and a later one fills the gap.
+pub spec fn Slots.moves_notes_for(self, before: Slots<T, K>, place: Place<K>, at: Int) -> Bool {
+  (at == unsaved or before.last_save(place) == unsaved or @note(place) == before.note(place))
+    and every other: Place<K> {
+      other == place
+        or @note(other) == before.note(other)
+        or (at == unsaved
+          and before.is_noted_no_later(place, other)
+          and @note(other) == before.note(place))
+    }
+}
+
+// This place's last save has been set to `at`, and no other slot or value has changed.
+pub spec fn Slots.has_only_noted(self, before: Slots<T, K>, place: Place<K>, at: Int) -> Bool {
+  @has_shape_of(before)
+    and @last_save(place) == at
+    and (every other: Place<K> {
+      other == place or @last_save(other) == before.last_save(other)
+    })
+    and (every other: Place<K> { identical(@content(other), before.content(other)) })
+    and (if before.is_counted() { @is_counted() })
+    and @moves_notes_for(before, place, at)
 }
 
 // What's at a place. A position that a stack has never reached counts as an empty slot.
@@ -484,6 +584,7 @@ pub proof fn others_outlast_tables<T: Owned, K: Key + Owned + Copy>(
       before.covers(place)
         and now.has(place) == before.has(place)
         and now.last_save(place) == before.last_save(place)
+        and now.note(place) == before.note(place)
         and identical(now.content(place), before.content(place))
     }
   }

@@ -3,7 +3,7 @@
 // Stands for a position on the trail, where there's no save to point to. It's before every level.
 pub const unsaved = -1
 
-// Where on the trail a key was last saved. A key with no save has none of these.
+// A key's note says where on the trail it was last saved. A key with no save has no note.
 type Saved = Int where it != unsaved
 
 // Room for this many saves is kept, so that small levels don't allocate it again and again.
@@ -28,10 +28,17 @@ pub data TableSlots<T: Owned, K: Key + Owned + Copy> {
 
 pub fn TableSlots.saved_at(self, key: K) -> Int { @saves.get(key) else unsaved }
 
+// Notes where a key was last saved, and returns that note's position in `saves`.
+pub fn TableSlots.note_save(edit self, key: K, at: Saved) -> Size {
+  note = @saves.position_or_insert(key, at)
+  @saves.value_at(note) = at
+  @most_saves = max(@most_saves, @saves.size)
+  note
+}
+
 pub fn TableSlots.set_saved_at(edit self, key: K, at: Int) {
   if at != unsaved {
-    @saves[key] = at
-    @most_saves = max(@most_saves, @saves.size)
+    _ = @note_save(key, at)
     return
   }
 

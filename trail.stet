@@ -3,6 +3,9 @@
 // The trail is divided into levels, one for each open checkpoint. Each slot remembers where on the
 // trail it was last saved, so one comparison shows whether the innermost level has saved it yet.
 // A level has at most one save for each slot, so the order of its saves doesn't matter.
+//
+// A key may be of any length, so it's only looked up to write it, or to undo or drop one of its own
+// saves. A save that's just read or moved reaches its key's note by position.
 
 import ./slots { Content, ItemSlot, Place, Slot, Slots, StackSlots }
 import ./tables { Entry, unsaved }
@@ -269,6 +272,7 @@ fn Trail.drop_save_of_new(edit self, at: Size) {
 
   proved require @is_valid() and at < @saves.size
   proved require every level in @levels { not level.snapshot.covers(@saves[at].content.place()) }
+  proved require @drop_moves_no_note(at)
   claim never panics
   claim @is_valid() and @has_only_dropped_saves(old self) and @saves.size == old @saves.size - 1
   claim @slots.last_save(place) == unsaved
@@ -284,17 +288,17 @@ fn Trail.drop_save_of_new(edit self, at: Size) {
 inline fn Trail.write(edit self, take content: Content<T, K>) {
   spec place_written = (old content).place()
 
-  proved require @is_sound() and @saves_once() and @slots.covers(content.place())
-  claim @is_sound() and @saves_once() and @saves_just(old self, place_written)
+  proved require @is_sound() and @saves_once() and @is_noted() and @slots.covers(content.place())
+  claim @is_sound() and @saves_once() and @is_noted() and @saves_just(old self, place_written)
   claim identical(@levels, old @levels) and @slots.has_shape_of(old @slots)
-  claim identical(@slots.content(place_written), some(old content))
+  claim identical(@slots.content(place_written), some((old content).without_note()))
   claim every other: Place<K> {
     other == place_written or identical(@slots.content(other), (old @slots).content(other))
   }
 
   previous = @slots.saved_at(content)
   if @needs_save(previous) {
-    @slots.set_saved_at(content, @saves.size)
+    @slots.note_save(edit content, @saves.size)
     @saves.push(Save { content: @slots.exchange(content), previous })
   } else {
     _ = @slots.exchange(content)
@@ -323,7 +327,8 @@ pub fn Trail.open_level(edit self, id: Int) {
 
 // Closes the innermost level, and restores the slots to what they were when it opened.
 pub fn Trail.undo_level(edit self) {
-  proved require @is_valid()
+  proved require @is_valid() and @levels.size > 0
+  claim never panics
   claim @is_valid()
   claim identical(@levels, (old @levels)[..old @levels.size - 1])
   claim @slots.equals((old @levels)[old @levels.size - 1].snapshot)
@@ -350,7 +355,9 @@ pub fn Trail.undo_level(edit self) {
 }
 
 fn Trail.undo_save(edit self) {
-  proved require @is_sound() and every level in @levels { level.start < @saves.size }
+  proved require @is_sound() and @saves.size > 0
+  proved require every level in @levels { level.start < @saves.size }
+  claim never panics
   claim @is_sound()
   claim identical(@levels, old @levels) and identical(@saves, (old @saves)[..old @saves.size - 1])
 
@@ -445,19 +452,19 @@ fn Trail.merge_level(edit self) {
   // a deep nest of commits from going over the same saves at every level.
   if @saves.size - inner.start <= inner.start - outer.start {
     for at in reverse inner.start..@saves.size {
-      invariant @is_merging(old self) and at <= @saves.size
+      invariant @is_merging(old self) and @is_noted() and at <= @saves.size
       invariant every later in at..@saves.size { @saves[later].previous < outer.start }
 
       if @saves[at].previous >= outer.start { @drop_save(at) }
     }
   } else {
     for at in outer.start..inner.start {
-      invariant @is_merging(old self)
+      invariant @is_merging(old self) and @is_noted()
       invariant every later in inner.start..@saves.size {
         not outer.start <= @saves[later].previous < at
       }
 
-      latest = @slots.saved_at(@saves[at].content)
+      latest = @slots.latest_save(@saves[at].content)
       if latest >= inner.start { @drop_save(latest) }
     }
   }
@@ -472,7 +479,9 @@ fn Trail.drop_save(edit self, at: Size) {
   }
 
   proved require every later in at..@saves.size { @saves[later].previous < at }
+  proved require at == @saves.size - 1 or @drop_moves_no_note(at)
   claim @is_sound() and identical(@levels, old @levels)
+  claim if (old self).drop_moves_no_note(at) { @is_noted() }
   claim @slots.equals(old @slots) and @slots.has_shape_of(old @slots)
   claim @saves.size == old @saves.size - 1
   claim every i, save in @saves {
@@ -481,14 +490,14 @@ fn Trail.drop_save(edit self, at: Size) {
 
   save = @saves.swap_remove(at)
   @slots.set_saved_at(save.content, save.previous)
-  if at < @saves.size { @slots.set_saved_at(@saves[at].content, at) }
+  if at < @saves.size { @slots.move_save(@saves[at].content, at) }
 }
 
 // The claims are written in terms of these definitions, which are never compiled.
 
 // What holds between the store's calls.
 pub spec fn Trail.is_valid(self) -> Bool {
-  @is_sound() and @saves_once() and @slots.is_packed() and @slots.is_ranked()
+  @is_sound() and @saves_once() and @is_noted() and @slots.is_packed() and @slots.is_ranked()
 }
 
 // What holds even in the middle of a rollback or a commit.
@@ -497,6 +506,7 @@ spec fn Trail.is_sound(self) -> Bool {
     and @slots.is_counted()
     and @slots.roster.capacity() == @slots.tables.size
     and (every level in @levels { @can_restore(level) })
+    and (every level in @levels { @keeps_notes_before(level.start) })
     and every inner in 0..@levels.size {
       every outer in 0..inner {
         @levels[outer].start <= @levels[inner].start
@@ -548,9 +558,42 @@ spec fn Trail.can_restore(self, level: Level<T, K>) -> Bool {
     })
     and every at in level.start..@saves.size {
       if level.snapshot.covers(@saves[at].content.place()) and @saves[at].previous < level.start {
-        identical(some(@saves[at].content), level.snapshot.content(@saves[at].content.place()))
+        identical(
+          some(@saves[at].content.without_note()),
+          level.snapshot.content(@saves[at].content.place()),
+        )
       }
     }
+}
+
+// Each save of a key knows where its table has that key's note.
+spec fn Trail.is_noted(self) -> Bool {
+  every save in @saves { save.content.note() == @slots.note(save.content.place()) }
+}
+
+// The saves before `start` know where their notes are, and those come before the notes of the keys
+// that were first saved later. So they stay where they are while a rollback removes the others.
+spec fn Trail.keeps_notes_before(self, start: Int) -> Bool {
+  every at, save in @saves {
+    if at < start {
+      save.content.note() == @slots.note(save.content.place())
+        and every later in start..@saves.size {
+          if @saves[later].previous == unsaved {
+            not @slots.is_noted_no_later(@saves[later].content.place(), save.content.place())
+          }
+        }
+    }
+  }
+}
+
+// Each save knows where its note is, and this one's note either outlasts it or is its table's last.
+spec fn Trail.drop_moves_no_note(self, at: Size) -> Bool {
+  @is_noted()
+    and at < @saves.size
+    and (@saves[at].previous != unsaved or every other: Place<K> {
+      other == @saves[at].content.place()
+        or not @slots.is_noted_no_later(@saves[at].content.place(), other)
+    })
 }
 
 // Every save is in some level, and the one before it for the same slot is outside that level.

@@ -222,3 +222,29 @@ test "keys can be the store's own tables" {
   store.put(first, first, 1)
   expect store.lookup(first, first) == 1 and store.lookup(first, second) is none
 }
+
+// A rollback removes its keys' notes in any order, which moves others and gives back their room.
+test "keys are still saved once when a commit follows the rollback of many others" {
+  var store = Store<Int, Int>.new()
+  table = store.new_table()
+  outer = store.checkpoint()
+  for key in 0..20 { store.put(table, key, 1) }
+
+  tried = store.checkpoint()
+  for key in 0..300 { store.put(table, key, 2) }
+  again = store.checkpoint()
+  for key in reverse 0..600 { store.put(table, key, 3) }
+  store.commit(again)
+  expect store.trail_size() == 620
+  store.rollback(tried)
+
+  // The inner level is the smaller of the two, or the larger.
+  end = each(25, 100)
+  inner = store.checkpoint()
+  for key in 10..end { store.put(table, key, 4) }
+  store.commit(inner)
+  for key in 0..end { store.put(table, key, 5) }
+  expect store.trail_size() == end and store.keys(table) == List.filled_by(end, key => key)
+  store.rollback(outer)
+  expect store.key_count(table) == 0 and store.trail_size() == 0
+}
