@@ -127,6 +127,7 @@ pub fn Store.rollback(edit self, checkpoint: Checkpoint) fails ClosedCheckpoint 
 
   if not @is_open(checkpoint) { fail ClosedCheckpoint {} }
   while @depth() > checkpoint.index {
+    // Each pass closes one level, and leaves the slots as they were when that one opened.
     invariant checkpoint.index <= @depth() <= (old self).depth()
     invariant identical(@trail.levels, (old @trail.levels)[..@depth()])
     invariant @depth() == (old self).depth()

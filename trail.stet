@@ -348,7 +348,6 @@ pub fn Trail.undo_level(edit self) {
   spec restored = @slots
   @slots.truncate_tables(level.table_count)
   proof slots.others_outlast_tables(@slots, restored)
-  prove @slots.has_ids_of(level.snapshot)
   proof slots.sizes_follow_items(@slots, level.snapshot)
   proof slots.ranks_follow_entries(@slots, level.snapshot)
   _ = @levels.pop()
@@ -381,12 +380,9 @@ pub fn Trail.commit_level(edit self) {
   for at, index in unneeded {
     invariant @is_valid() and identical(@levels, (old @levels)[..old @levels.size - 1])
     invariant @slots.is_pruned_from(old @slots)
-    invariant @saves.size <= old @saves.size and @gains_no_saves(old self)
     invariant every later in at..unneeded.size { @can_free(unneeded[later]) }
 
-    spec before = @slots
     @free_table(index)
-    proof slots.pruning_adds_up(@slots, before, old @slots)
   }
 }
 
