@@ -1,7 +1,7 @@
 # Notes
 
 ## Open questions about the spec
-- The ticket on discarding says that a discarded table's handle is no longer good and that its memory is given back, and doesn't mention checkpoints. Should a rollback bring such a table back? For now it does, as rule 1 asks, and its old handle is good again. So a table that was there at an open checkpoint keeps its memory until that checkpoint is closed.
+None.
 
 ## Rules that must always hold
 1. Rolling back gives me exactly what was there at the checkpoint, as if I had copied the whole store. That includes stack items that I popped and replaced, each table's keys, values and order, and the tables that I've discarded since.
@@ -9,7 +9,7 @@
 3. I read what I last wrote, and writing to one cell, counter, stack or key never changes another, or another table.
 4. Using a closed checkpoint is refused and changes nothing, even if a newer one has taken its place.
 5. A handle to something that a rollback removed is refused, and never reaches whatever was made later.
-6. However often I write a cell, or set, remove and add a key, it's saved at most once per level, even after commits, and nothing that I didn't write is saved, so a rollback costs only what I changed.
+6. However often I write a cell, or set, remove and add a key, it's saved at most once per level, even after commits and discards, and nothing that I didn't write is saved, so a rollback costs only what I changed.
 7. An attempt that fails leaves the store as it was, unless its action closed an outer checkpoint or replaced the store. One that returns keeps what its action did.
 8. `update` leaves in its cell whatever my closure left, and fails only if the handle is stale or my closure fails. So does `update_key` for a key that's there. For one that's absent, it runs nothing and changes nothing.
 9. My handles and checkpoints work in a copy of the store that's made after them, and changing the copy never changes the original.
@@ -21,6 +21,8 @@
 15. Discarding a table changes no other table, cell, counter or stack.
 16. A discarded table's handle is refused, unless I roll back to a checkpoint that had the table. It never reaches another table, and never equals another table's handle.
 17. A discarded table leaves no keys, values or saves once no open checkpoint can bring it back, and its room is used again. So making, filling and discarding tables doesn't make the store grow, even inside a checkpoint.
+18. A long key may cost time for its own length, but I never pay that again for each of the other saves or levels that a commit goes over.
+19. A discard's time doesn't grow with the keys of other tables, however long they are.
 
 ## Other rules
 - A write counts as a change even if the value is the same as before, since a T needn't have `==`.

@@ -130,8 +130,13 @@ fn main() {
 
 The checkpoint has to be one that was set before those attempts began, since each closes any that were set inside it.
 
+## How deep attempts can nest
+Attempts that nest by recursion are bounded by the program's stack, and running out of it stops the program. In a native build, 100,000 levels of a small action ran and a million didn't. A larger action or a smaller stack, such as a browser's, allows fewer. For a deeper search, open the checkpoints in a loop with `checkpoint`, keep them in a list, and close them with `commit` or `rollback`. Those are limited only by memory.
+
 ## Cost
 Each cell, counter, stack position and key is saved at most once per level, even after inner levels are committed into it. A rollback takes one step for each save, each level and each thing that it removes. A commit goes over the smaller of the two levels that it joins, counting their saves and new tables, or over all the saves if it closes the outermost. `items` and `truncate` take a step for each item, `clear` takes one for each key that it removes, and `keys` sorts the keys that are there. The `discard` or commit that frees a table takes a step for each of its keys and saves. The other calls take constant time (amortized, and on average where a key is hashed).
+
+**A key's length** costs time in the calls that are given that key, and in `keys` and `clear`, which copy it. Each save of the key pays for it once more, in the rollback, commit or `discard` that gets rid of that save, and a table may hash its first few keys once more as it grows. A commit doesn't pay for it again for the other saves and levels that it goes over, and a `discard` never reads another table's keys. So the order of your writes doesn't change what a long key costs. In memory, a key is kept once for its value, once for each save, and once more while it has any save.
 
 An old value is moved to the trail, not copied. Only `update`, `update_key` and `pop` may copy one, when they're the first in their level to write that cell, key or stack position. `update` does so even for a cell that was made in that level. Keys may be copied, and a Str is copied to a Text even for a lookup.
 
@@ -142,7 +147,7 @@ With a million Int cells, test/large.stet measured under 1 ns to write a cell th
 ## What's proved
 The rules below are proved for a store of Text with Text keys, and for the closures in proved.stet. Other types and closures run the same code, but proving your program doesn't prove these rules for them. It only checks the package's internal consistency again, which can take up to a minute the first time.
 
-A *run* is any list of calls on one store, including attempts, nested to any depth, whose actions are runs too. A *save* is an old value on the trail, and a *level* is the part of the trail from one open checkpoint to the next.
+A *run* is any list of calls on one store, including attempts, nested as deep as the program's stack allows, whose actions are runs too. A *save* is an old value on the trail, and a *level* is the part of the trail from one open checkpoint to the next.
 
 **Checkpoints and handles**
 - After any run, rolling back to a checkpoint that's still open gives a store that reads exactly as it did at the checkpoint.
@@ -200,6 +205,6 @@ A *run* is any list of calls on one store, including attempts, nested to any dep
 - That pairs and handles work as a table's keys, even the handles of discarded tables.
 - That a key that's gone leaves nothing in its table once its saves are gone. The memory in use was measured by hand, and was the same after twenty million tried keys as after two thousand.
 - That a discarded table's keys, values and saves are freed, that a commit frees the tables that only its checkpoint had, and that their room is used again. The memory in use was measured by hand, and was the same after thirty million tables as after a thousand, with and without checkpoints.
-- The running times. What a rollback has to restore is proved, but that it does no other work is only tested.
+- The running times, including what a key's length costs. What a rollback has to restore is proved, but that it does no other work is only tested.
 
-tests/model.tests compares the store with one that's copied at each checkpoint, over generated runs with nested attempts, discarded tables, copied stores and the handles of a store with another label, and checks the trail's exact size after each call. test/large.stet runs the store with a million cells, items, keys, tables and levels.
+tests/model.tests compares the store with one that's copied at each checkpoint, over generated runs with nested attempts, discarded tables, copied stores and the handles of a store with another label, and checks the trail's exact size after each call. test/large.stet runs the store with a million cells, items, keys, tables and levels. test/long_keys.stet times commits and discards beside one very long key, and test/key_costs.stet does so over drawn runs.
