@@ -40,7 +40,7 @@ A `Store<T>` keeps a T in each cell and stack item and under each key of a table
 | `new_cell(value)`, `get(cell)`, `set(cell, value)` | Make, read and write a cell. |
 | `update(cell, (edit value) => …)` | Changes a cell's value in place. |
 | `new_counter(start = 0)`, `count(counter)`, `set_count(counter, n)`, `add(counter, n)` | Make, read and write a counter. `add` fails with `Overflow` if the sum doesn't fit. |
-| `new_stack()`, `push(stack, item)`, `pop(stack)`, `truncate(stack, size)` | Make and change a stack. Popping an empty one returns none. |
+| `new_stack()`, `push(stack, item)`, `pop(stack)`, `truncate(stack, size)` | Make and change a stack. Popping an empty one returns none, but `truncate` panics on a negative size. |
 | `size(stack)`, `top(stack)`, `item(stack, position)`, `items(stack)` | Read a stack. The bottom item is at 0. |
 | `new_table()`, `put(table, key, value)`, `remove(table, key)`, `clear(table)` | Make and change a table. `put` adds a key or replaces its value, and `remove` says whether the key was there. |
 | `update_key(table, key, (edit value) => …)` | Changes a key's value in place, and says whether the key was there. If it's absent, the closure doesn't run. |
@@ -106,7 +106,7 @@ fn main() {
 - **Its memory is freed as soon as no open checkpoint had it.** That's at once if no checkpoint is open, or if the table was made since the innermost one. Otherwise the table is kept, and counts as one save, until the last checkpoint that had it is committed. Its saves are freed with it, so making, filling and discarding tables doesn't make the store grow, even inside a checkpoint.
 
 ## Jumping back from inside an attempt
-An action may close a checkpoint that's outside its attempt, but `attempt` then fails with `ClosedCheckpoint`, and the action's own failure is lost. To jump back and keep the reason, fail with the checkpoint, and roll back to it outside the attempts:
+An action may close a checkpoint that's outside its attempt, but `attempt` then fails with `ClosedCheckpoint`, and the action's own answer or failure is lost. So an action that commits an outer checkpoint and then fails keeps its writes. To jump back and keep the reason, fail with the checkpoint, and roll back to it outside the attempts:
 
 ```stet
 import vendor/backtrack { Checkpoint, Store }
@@ -140,7 +140,7 @@ Each cell, counter, stack position and key is saved at most once per level, even
 
 An old value is moved to the trail, not copied. Only `update`, `update_key` and `pop` may copy one, when they're the first in their level to write that cell, key or stack position. `update` does so even for a cell that was made in that level. Keys may be copied, and a Str is copied to a Text even for a lookup.
 
-A stack keeps room for the most items that it has ever had, a table for the most keys, the trail for the most saves, and the store for the most tables that it has kept at once. Apart from that, a key that's gone costs nothing once the trail holds no save of it, and nor does a table that's been freed.
+A stack keeps room for the most items that it has ever had, a table for the most keys, the trail for the most saves, and the store for the most tables that it has kept at once. Apart from that, a key that's gone costs nothing once the trail holds no save of it, and nor does a table that's been freed. A key that's added and removed in one level still counts as one save there, for as long as its table is kept.
 
 With a million Int cells, test/large.stet measured under 1 ns to write a cell that's already saved, 16 ns to checkpoint, write and roll back, and 19 ns to checkpoint, write and commit. With a million Text keys, it measured about 350 ns to checkpoint, add a key and commit or roll back, or 650 ns inside an outer checkpoint. Making a table, setting three keys and discarding it took about 150 ns.
 
