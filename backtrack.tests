@@ -229,6 +229,36 @@ test "a removed stack isn't mistaken for the one that takes its place" {
   expect store.items(newer) == ["b"]
 }
 
+test "writing the same value again is saved, but a truncate that removes nothing isn't" {
+  var store = Store<Int>.new()
+  (cell, counter) = (store.new_cell(5), store.new_counter(5))
+  (stack, table) = (store.new_stack(), store.new_table())
+  store.push(stack, 5)
+  store.put(table, "k", 5)
+  _ = store.checkpoint()
+  store.truncate(stack, 1)
+  expect store.trail_size() == 0
+
+  store.set(cell, 5)
+  store.add(counter, 0)
+  store.put(table, "k", 5)
+  expect store.trail_size() == 3
+}
+
+test "a value that's none isn't mistaken for a missing item or key" {
+  var store = Store<Int?>.new()
+  (stack, table) = (store.new_stack(), store.new_table())
+  store.push(stack, none)
+  store.put(table, "k", none)
+  checkpoint = store.checkpoint()
+  expect store.pop(stack) is some(none)
+  expect store.remove(table, "k")
+  expect store.size(stack) == 0 and store.key_count(table) == 0 and store.trail_size() == 2
+
+  store.rollback(checkpoint)
+  expect store.size(stack) == 1 and store.keys(table) == ["k"]
+}
+
 data DeadEnd {}
 
 test "changes in place are saved once, and taken back even if one failed partway" {
@@ -264,6 +294,23 @@ test "an attempt keeps its changes if it returns, and takes them back if it fail
   expect store.get(cell) == 2 and store.depth() == 0
 }
 
+test "an attempt keeps its changes even if it returns false or none" {
+  var store = Store<Int>.new()
+  (cell, stack) = (store.new_cell(0), store.new_stack())
+  answer = store.attempt((edit trial) => {
+    trial.set(cell, 1)
+    false
+  })
+
+  expect not answer and store.get(cell) == 1
+  popped = store.attempt((edit trial) => {
+    trial.set(cell, 2)
+    trial.pop(stack)
+  })
+
+  expect popped is none and store.get(cell) == 2 and store.depth() == 0
+}
+
 test "an attempt says so if its action closed its checkpoint" {
   should_fail = each(false, true)
   var store = Store<Int>.new()
@@ -272,6 +319,21 @@ test "an attempt says so if its action closed its checkpoint" {
     trial.rollback(outer)
     if should_fail { fail DeadEnd {} }
   }) fails ClosedCheckpoint {}
+}
+
+test "an action that commits an outer checkpoint keeps its changes, even if it then fails" {
+  var store = Store<Int>.new()
+  (cell, table) = (store.new_cell(0), store.new_table())
+  outer = store.checkpoint()
+  expect store.attempt((edit trial) => {
+    trial.set(cell, 1)
+    trial.discard(table)
+    trial.commit(outer)
+    fail DeadEnd {}
+  }) fails ClosedCheckpoint {}
+
+  expect store.get(cell) == 1 and not store.has_table(table)
+  expect store.depth() == 0 and store.trail_size() == 0
 }
 
 test "one catch handles every failure of nested attempts" {

@@ -42,6 +42,22 @@ test "an empty table can be discarded, but only once" {
   expect store.discard(table) fails StaleHandle {}
 }
 
+test "a second discard is refused, and only a checkpoint from before the first undoes that" {
+  var store = Store<Int>.new()
+  table = store.new_table()
+  store.put(table, "k", 1)
+  outer = store.checkpoint()
+  store.discard(table)
+  inner = store.checkpoint()
+  expect store.discard(table) fails StaleHandle {}
+  expect store.trail_size() == 1
+
+  store.rollback(inner)
+  expect not store.has_table(table)
+  store.rollback(outer)
+  expect store.lookup(table, "k") == 1
+}
+
 test "a store with another label refuses to discard a table" {
   var first = Store<Text>.new(label: 1), second = Store<Text>.new(label: 2)
   (s, t) = (table_of(edit first, [("k", "1")]), table_of(edit second, [("k", "2")]))
@@ -82,6 +98,19 @@ test "discarding in a copy leaves the original alone" {
   duplicate.discard(s)
   expect duplicate.lookup(s, "k") fails StaleHandle {}
   expect original.lookup(s, "k") == "1"
+}
+
+test "a copy can bring back a discarded table that its original has freed" {
+  var original = Store<Int>.new()
+  table = original.new_table()
+  for (key, value) in [("b", 1), ("a", 2)] { original.put(table, key, value) }
+  checkpoint = original.checkpoint()
+  original.discard(table)
+  var duplicate = copy original
+  original.commit(checkpoint)
+  duplicate.rollback(checkpoint)
+  expect not original.has_table(table) and original.trail_size() == 0
+  expect duplicate.keys(table) == ["b", "a"] and duplicate.lookup(table, "a") == 2
 }
 
 test "a rollback brings back a discarded table as it was, even after an inner commit" {
