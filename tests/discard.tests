@@ -1,21 +1,9 @@
 // What an importer sees when it discards a table.
 import backtrack { StaleHandle, Store, Table }
-
-data DeadEnd {}
-
-fn table_of(edit store: Store<Text>, pairs: [(Str, Str)]) -> Table<Text> {
-  table = store.new_table()
-  for (key, value) in pairs { store.put(table, key, value) }
-  table
-}
-
-// A table's keys and values, in order, as in "a=1 b=2".
-fn listing(store: Store<Text>, table: Table<Text>) -> Text {
-  store.keys(table).map(key => "{key}={store.lookup(table, key) else "absent"}").join(" ")
-}
+import ./helpers { DeadEnd, Ticket, expect_refused, listing, table_of }
 
 test "a discarded table is refused by every call, and nothing else changes" {
-  var store = Store<Text>.new(), has_run = false
+  var store = Store<Text>.new()
   s = table_of(edit store, [("a", "1"), ("b", "2")])
   t = table_of(edit store, [("b", "3"), ("a", "4")])
   (cell, counter, stack) = (store.new_cell("old"), store.new_counter(7), store.new_stack())
@@ -23,15 +11,8 @@ test "a discarded table is refused by every call, and nothing else changes" {
   if each(false, true) { _ = store.checkpoint() }
   store.discard(s)
 
-  expect not store.has_table(s)
-  expect store.put(s, "a", "9") fails StaleHandle {}
-  expect store.lookup(s, "a") fails StaleHandle {}
-  expect store.remove(s, "a") fails StaleHandle {}
-  expect store.update_key(s, "a", (edit _text) => { has_run = true }) fails StaleHandle {}
-  expect store.clear(s) fails StaleHandle {}
-  expect store.key_count(s) fails StaleHandle {}
-  expect store.keys(s) fails StaleHandle {}
-  expect not has_run and listing(store, t) == "b=3 a=4"
+  expect_refused(edit store, s, "a", "9")
+  expect listing(store, t) == "b=3 a=4"
   expect store.get(cell) == "old" and store.count(counter) == 7 and store.items(stack) == ["x"]
 }
 
@@ -44,8 +25,7 @@ test "an empty table can be discarded, but only once" {
 
 test "a second discard is refused, and only a checkpoint from before the first undoes that" {
   var store = Store<Int>.new()
-  table = store.new_table()
-  store.put(table, "k", 1)
+  table = table_of(edit store, [("k", 1)])
   outer = store.checkpoint()
   store.discard(table)
   inner = store.checkpoint()
@@ -102,15 +82,14 @@ test "discarding in a copy leaves the original alone" {
 
 test "a copy can bring back a discarded table that its original has freed" {
   var original = Store<Int>.new()
-  table = original.new_table()
-  for (key, value) in [("b", 1), ("a", 2)] { original.put(table, key, value) }
+  table = table_of(edit original, [("b", 1), ("a", 2)])
   checkpoint = original.checkpoint()
   original.discard(table)
   var duplicate = copy original
   original.commit(checkpoint)
   duplicate.rollback(checkpoint)
   expect not original.has_table(table) and original.trail_size() == 0
-  expect duplicate.keys(table) == ["b", "a"] and duplicate.lookup(table, "a") == 2
+  expect listing(duplicate, table) == "b=1 a=2"
 }
 
 test "a rollback brings back a discarded table as it was, even after an inner commit" {
@@ -187,9 +166,6 @@ test "a rollback removes a table that was made in the room of an older one" {
   store.rollback(checkpoint)
   expect not store.has_table(s) and not store.has_table(u) and listing(store, t) == "k=2"
 }
-
-// This only compiles if discarding copies no value.
-unique type Ticket { seat: Int }
 
 test "a table of values that can't be copied is discarded and brought back" {
   var store = Store<Ticket>.new()

@@ -1,5 +1,6 @@
 // An importer can compare handles and checkpoints, and use them as keys.
 import backtrack { Cell, Checkpoint, Store }
+import ./helpers { Ticket }
 
 test "a cell equals only itself, whatever it holds and even once it's removed" {
   var store = Store<Int>.new()
@@ -36,8 +37,6 @@ fn expect_told_apart<T: Owned>(take first: T, take second: T) {
 fn tells_apart<K: Key + Plain>(two: [K]) -> Bool {
   two[0] != two[1] and Set.of([two[0], two[1], two[0]]).size == 2
 }
-
-unique type Ticket { seat: Int }
 
 test "handles are keys even if the store's values can't be keys, or can't be compared" {
   expect_told_apart(0.0 / 0.0, 0.0 / 0.0)

@@ -1,6 +1,7 @@
 // Stores with different labels refuse each other's handles. In each test the stores make the same
 // things in the same order, so that only the labels tell their handles apart.
 import backtrack { ClosedCheckpoint, StaleHandle, Store }
+import ./helpers { DeadEnd }
 
 test "every read and write refuses a handle from a store with another label" {
   var a = Store<Int>.new(label: 1), b = Store<Int>.new(label: 2), has_run = false
@@ -79,8 +80,6 @@ test "a copy keeps its label" {
   expect unlabeled.set(newer, 6) fails StaleHandle {}
   expect own.map(each => unlabeled.get(each)) == [4, 5]
 }
-
-data DeadEnd {}
 
 test "an attempt leaves alone a store with another label that its action swapped in" {
   should_fail = each(false, true)

@@ -4,6 +4,7 @@ import backtrack {
   Cell, Checkpoint, ClosedCheckpoint, Counter, Overflow, Stack, StaleHandle, Store, Table,
 }
 import random
+import ./helpers { expect_refused }
 
 // Things are numbered in the order they were made, and one that's missing has been removed.
 data World {
@@ -588,17 +589,7 @@ fn Pair.expect_refusals(edit self, other: Pair) {
     expect @store.truncate(stack, 0) fails StaleHandle {}
   }
 
-  for table in other.tables {
-    expect not @store.has_table(table)
-    expect @store.key_count(table) fails StaleHandle {}
-    expect @store.keys(table) fails StaleHandle {}
-    expect @store.lookup(table, "a") fails StaleHandle {}
-    expect @store.put(table, "a", "?") fails StaleHandle {}
-    expect @store.update_key(table, "a", (edit text) => text.add("?")) fails StaleHandle {}
-    expect @store.remove(table, "a") fails StaleHandle {}
-    expect @store.clear(table) fails StaleHandle {}
-    expect @store.discard(table) fails StaleHandle {}
-  }
+  for table in other.tables { expect_refused(edit @store, table, "a", "?") }
 
   for checkpoint in other.checkpoints {
     expect not @store.is_open(checkpoint)

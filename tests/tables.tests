@@ -1,15 +1,6 @@
 // What an importer can do with tables.
-import backtrack { Cell, StaleHandle, Store, Table }
-
-fn table_of<T: Owned + Copy>(edit store: Store<T>, pairs: [(Str, T)]) -> Table<T> {
-  table = store.new_table()
-  for (key, value) in pairs { store.put(table, key, value) }
-  table
-}
-
-fn values_of<T: Owned + Copy>(store: Store<T>, table: Table<T>) -> List<T> {
-  store.keys(table).map(key => store.lookup(table, key) else panic("{key} is listed but absent"))
-}
+import backtrack { Cell, Store, Table }
+import ./helpers { DeadEnd, Ticket, expect_refused, listing, table_of }
 
 test "setting a key adds it or replaces its value, in that table alone" {
   var store = Store<Int>.new()
@@ -63,7 +54,7 @@ test "a key that's removed and added again goes last, until a rollback puts it b
   expect store.keys(table) == ["a", "d", "e", "b"]
 
   store.rollback(checkpoint)
-  expect store.keys(table) == ["a", "b", "c", "d"] and values_of(store, table) == [1, 2, 3, 4]
+  expect listing(store, table) == "a=1 b=2 c=3 d=4"
   store.put(table, "e", 8)
   expect store.keys(table) == ["a", "b", "c", "d", "e"]
 }
@@ -85,7 +76,7 @@ test "a key is saved once per level, even after a commit, and an absent one isn'
   expect store.trail_size() == 2 and store.keys(table) == ["b", "a", "c"]
 
   store.rollback(outer)
-  expect store.keys(table) == ["a", "b"] and values_of(store, table) == [1, 2]
+  expect listing(store, table) == "a=1 b=2"
   expect store.trail_size() == 0
 }
 
@@ -99,14 +90,12 @@ test "clearing saves only the keys that it removes" {
   store.clear(table)
   expect store.key_count(table) == 0 and store.trail_size() == 3
   store.rollback(outer)
-  expect store.keys(table) == ["a", "b", "c"] and values_of(store, table) == [1, 2, 3]
+  expect listing(store, table) == "a=1 b=2 c=3"
 }
-
-data DeadEnd {}
 
 test "an attempt that clears and refills a table, and then fails, leaves no trace" {
   var store = Store<Text>.new(), seen = List<Text>()
-  table = table_of<Text>(edit store, [("x", "1"), ("y", "2")])
+  table = table_of(edit store, [("x", "1"), ("y", "2")])
   cell = store.new_cell("old")
   expect store.attempt((edit trial) => {
     trial.set(cell, "new")
@@ -117,12 +106,12 @@ test "an attempt that clears and refills a table, and then fails, leaves no trac
   }) fails DeadEnd {}
 
   expect seen == ["z", "y"] and store.get(cell) == "old"
-  expect store.keys(table) == ["x", "y"] and values_of(store, table) == ["1", "2"]
+  expect listing(store, table) == "x=1 y=2"
 }
 
 test "a change in place skips an absent key, and stays until a rollback even if it fails" {
   var store = Store<Text>.new(), has_run = false
-  table = table_of<Text>(edit store, [("x", "1"), ("y", "2")])
+  table = table_of(edit store, [("x", "1"), ("y", "2")])
   checkpoint = store.checkpoint()
   expect not store.update_key(table, "z", (edit _text) => { has_run = true })
   expect not has_run and store.trail_size() == 0
@@ -148,9 +137,6 @@ test "a table's handle works in a copy, which leaves its original alone" {
   expect duplicate.lookup(table, "k") is none and original.lookup(table, "k") == 1
 }
 
-// This only compiles if none of these calls copies a value.
-unique type Ticket { seat: Int }
-
 test "values that can't be copied are set, looked up, removed and cleared" {
   var store = Store<Ticket>.new()
   table = store.new_table()
@@ -169,7 +155,7 @@ test "a removed table isn't mistaken for the one that takes its place" {
   removed = table_of(edit store, [("k", 1)])
   store.rollback(checkpoint)
   newer = store.new_table()
-  expect_refused(edit store, removed)
+  expect_refused(edit store, removed, "k", 9)
   expect removed != newer and store.key_count(newer) == 0
 }
 
@@ -178,20 +164,8 @@ test "a store with another label refuses a table, even if it has one in the same
   theirs = other.new_table()
   own = table_of(edit store, [("k", 1)])
   _ = store.checkpoint()
-  expect_refused(edit store, theirs)
+  expect_refused(edit store, theirs, "k", 9)
   expect own != theirs and store.lookup(own, "k") == 1 and store.trail_size() == 0
-}
-
-fn expect_refused(edit store: Store<Int>, table: Table<Int>) {
-  expect not store.has_table(table)
-  expect store.key_count(table) fails StaleHandle {}
-  expect store.keys(table) fails StaleHandle {}
-  expect store.lookup(table, "k") fails StaleHandle {}
-  expect store.put(table, "k", 9) fails StaleHandle {}
-  expect store.update_key(table, "k", (edit value) => { value = 9 }) fails StaleHandle {}
-  expect store.remove(table, "k") fails StaleHandle {}
-  expect store.clear(table) fails StaleHandle {}
-  expect store.discard(table) fails StaleHandle {}
 }
 
 test "keys can be pairs" {
