@@ -2,7 +2,7 @@
 // among thousands of other calls, and compares each with the same run on a short key.
 import backtrack { Cell, Checkpoint, Stack, Store, Table }
 import random
-import ./timing
+import ./timing { Comparisons }
 
 const most_repeats = 3000
 
@@ -26,8 +26,6 @@ type Call =
   | discard_oldest
 
 type Phase = repeat(List<Call>, Size) | put_key(Target) | remove_key(Target)
-
-data TooSlow { seeds: List<Int> }
 
 type Run {
   store: Store<Int>,
@@ -141,25 +139,20 @@ fn random_phase(edit rng: random.Rng) -> Phase {
 }
 
 fn main() {
-  (short, long) = ("x", "x".repeat(1_000_000))
+  var times = Comparisons.new()
 
   // What one write of the key costs on this machine, including the commit that drops its save.
   one_write = timing.time_of("write a key", () => {
-    every _ in 0..20 { run_phases([:put_key(:first_table)], long) }
+    every _ in 0..20 { run_phases([:put_key(:first_table)], times.long_key) }
   }) / 20
 
-  var slow = List<Int>()
   for seed in 0..2000 {
     var rng = random.new(seed)
     phases = List.filled_by(8, _ => random_phase(edit rng))
     writes = phases.count(phase => phase is not :repeat(_, _))
     allowance = one_write * (5 * writes) + 10ms
-    is_fast = timing.keeps_pace("seed {seed}", allowance, is_short => {
-      run_phases(phases, if is_short { short } else { long })
-    })
-
-    if not is_fast { slow.push(seed) }
+    times.compare_keys("seed {seed}", allowance, key => run_phases(phases, key))
   }
 
-  if not slow.is_empty() { fail TooSlow { seeds: slow } }
+  times.fail_if_slow()
 }

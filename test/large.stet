@@ -2,17 +2,15 @@
 // The sizes are such that a rollback or a commit that went over the whole store or trail would keep
 // this from finishing.
 import backtrack { Cell, Checkpoint, Store, Table }
+import ./timing
 
 const million = 1_000_000
 
-data WrongAnswer { work: Text }
 data DeadEnd {}
 
-// Runs some work that says whether its answer was right.
+// Runs some work, and prints its time for each repeat.
 fn measure<E>(name: Str, repeats: Int, work: fn() -> Bool fails E) {
-  start = Clock.monotonic()
-  if not work() { fail WrongAnswer { work: name } }
-  nanoseconds = (Clock.monotonic() - start).float_seconds() * 1e9 / F64(repeats)
+  nanoseconds = timing.time_of(name, work).float_seconds() * 1e9 / F64(repeats)
   Console.print("{nanoseconds.to_fixed(1).pad_start(7)} ns  {name}")
 }
 

@@ -1,11 +1,10 @@
 // Commits and discards that go over many saves or levels, while one key is very long. Each has to
 // take about as long as it does with a short key.
 import backtrack { Cell, Store, Table }
-import ./timing
+import ./timing { Comparisons }
 
 const count = 100_000
-
-data TooSlow { works: List<Text> }
+const allowance = 100ms
 
 fn new_cells<K: Key + Owned + Copy>(edit store: Store<Int, K>, size: Size) -> List<Cell<Int>> {
   List.filled_by(size, _ => store.new_cell(0))
@@ -147,24 +146,24 @@ fn discard_small_tables(key: Text) -> Bool {
   store.trail_size() == 1 and store.lookup(other, key) == 2
 }
 
-fn compare<E>(edit slow: List<Text>, name: Str, work: fn(Text) -> Bool fails E) {
-  (short, long) = ("x", "x".repeat(1_000_000))
-  if not timing.keeps_pace(name, 100ms, is_short => work(if is_short { short } else { long })) {
-    slow.push(name)
-  }
-}
-
 fn main() {
-  var slow = List<Text>()
-  search = "record each state after setting it"
-  if not timing.keeps_pace(search, 100ms, record_states) { slow.push(search) }
-
-  compare(edit slow, "commit into a level of the same size", commit_into_equal_level)
-  compare(edit slow, "commit into a smaller level", commit_into_smaller_level)
-  compare(edit slow, "commit a deep nest", commit_deep_nest)
-  compare(edit slow, "commit often into a level with the key", commit_often_into_level_with_key)
-  compare(edit slow, "discard a large table", discard_large_table)
-  compare(edit slow, "free a large table by a commit", free_large_table_by_commit)
-  compare(edit slow, "discard many small tables", discard_small_tables)
-  if not slow.is_empty() { fail TooSlow { works: slow } }
+  var times = Comparisons.new()
+  times.compare(
+    "record each state after setting it",
+    allowance,
+    baseline: () => record_states(is_key_first: true),
+    work: () => record_states(is_key_first: false),
+  )
+  times.compare_keys("commit into a level of the same size", allowance, commit_into_equal_level)
+  times.compare_keys("commit into a smaller level", allowance, commit_into_smaller_level)
+  times.compare_keys("commit a deep nest", allowance, commit_deep_nest)
+  times.compare_keys(
+    "commit often into a level with the key",
+    allowance,
+    commit_often_into_level_with_key,
+  )
+  times.compare_keys("discard a large table", allowance, discard_large_table)
+  times.compare_keys("free a large table by a commit", allowance, free_large_table_by_commit)
+  times.compare_keys("discard many small tables", allowance, discard_small_tables)
+  times.fail_if_slow()
 }
