@@ -68,6 +68,20 @@ fn end(ending: Ending) {
   }
 }
 
+// Makes a call, and says how it ended.
+fn ending_of(call: fn() fails GaveUp | StaleHandle | ClosedCheckpoint | Overflow) -> Ending {
+  call() catch failure {
+    return match failure {
+      GaveUp(_) => :give_up
+      StaleHandle(_) => :stale
+      ClosedCheckpoint(_) => :closed
+      Overflow(_) => :overflow
+    }
+  }
+
+  :finish
+}
+
 // Half of the closures finish.
 fn random_ending(edit rng: random.Rng) -> Ending {
   if rng.below(2) == 0 { :finish } else { Ending.all[1 + rng.below(Ending.all.size - 1)] }
@@ -124,140 +138,25 @@ fn Pair.new(label: Int = 0) -> Pair {
   pair
 }
 
+// Each step has a function, which makes the call on the store and does the same to the model. If
+// the model no longer has what the step picked, the store has to refuse the call.
 fn Pair.run(edit self, step: Step) {
   match step {
-    :checkpoint => {
-      @model.snapshots.push(Snapshot { number: @checkpoints.size, world: @model.world })
-      @checkpoints.push(@store.checkpoint())
-    }
-    :commit(pick) => {
-      n = picked(@checkpoints.size, pick)
-      level = @model.level_of(n) else {
-        expect @store.commit(@checkpoints[n]) fails ClosedCheckpoint {}
-        return
-      }
-
-      @store.commit(@checkpoints[n])
-      @model.commit(level)
-    }
-    :rollback(pick) => {
-      n = picked(@checkpoints.size, pick)
-      level = @model.level_of(n) else {
-        expect @store.rollback(@checkpoints[n]) fails ClosedCheckpoint {}
-        return
-      }
-
-      @store.rollback(@checkpoints[n])
-      @model.rollback(level)
-    }
+    :checkpoint => @run_checkpoint()
+    :commit(pick) => @run_commit(picked(@checkpoints.size, pick))
+    :rollback(pick) => @run_rollback(picked(@checkpoints.size, pick))
     :attempt(steps, ending) => @run_attempt(steps, ending)
-    :new_cell(value) => {
-      @model.world.cells[@cells.size] = "{value}"
-      @cells.push(@store.new_cell("{value}"))
-    }
-    :set(pick, value) => {
-      n = picked(@cells.size, pick)
-      edit cell = @model.world.cells.get(n) else {
-        expect @store.set(@cells[n], "{value}") fails StaleHandle {}
-        return
-      }
-
-      @store.set(@cells[n], "{value}")
-      cell = "{value}"
-      @model.note(:cell(n))
-    }
-    :update(pick, ending) => {
-      n = picked(@cells.size, pick)
-      edit cell = @model.world.cells.get(n) else {
-        expect @store.update(@cells[n], (edit text) => text.add("!")) fails StaleHandle {}
-        return
-      }
-
-      var seen = Ending.finish
-      @store.update(@cells[n], (edit text) => {
-        text.add("!")
-        end(ending)
-      }) catch failure {
-        seen = match failure {
-          GaveUp(_) => :give_up
-          StaleHandle(_) => :stale
-          ClosedCheckpoint(_) => :closed
-          Overflow(_) => :overflow
-        }
-      }
-
-      expect seen == ending
-      cell.add("!")
-      @model.note(:cell(n))
-    }
-    :new_counter(start) => {
-      @model.world.counters[@counters.size] = start
-      @counters.push(@store.new_counter(start))
-    }
-    :set_count(pick, count) => {
-      n = picked(@counters.size, pick)
-      edit counter = @model.world.counters.get(n) else {
-        expect @store.set_count(@counters[n], count) fails StaleHandle {}
-        return
-      }
-
-      @store.set_count(@counters[n], count)
-      counter = count
-      @model.note(:counter(n))
-    }
-    :add(pick, amount) => {
-      n = picked(@counters.size, pick)
-      edit counter = @model.world.counters.get(n) else {
-        expect @store.add(@counters[n], amount) fails StaleHandle {}
-        return
-      }
-
-      @store.add(@counters[n], amount)
-      counter += amount
-      @model.note(:counter(n))
-    }
-    :new_stack => {
-      @model.world.stacks[@stacks.size] = []
-      @stacks.push(@store.new_stack())
-    }
-    :push(pick, value) => {
-      n = picked(@stacks.size, pick)
-      edit items = @model.world.stacks.get(n) else {
-        expect @store.push(@stacks[n], "{value}") fails StaleHandle {}
-        return
-      }
-
-      @store.push(@stacks[n], "{value}")
-      items.push("{value}")
-      @model.note(:item(n, items.size - 1))
-    }
-    :pop(pick) => {
-      n = picked(@stacks.size, pick)
-      edit items = @model.world.stacks.get(n) else {
-        expect @store.pop(@stacks[n]) fails StaleHandle {}
-        return
-      }
-
-      popped = items.pop()
-      expect @store.pop(@stacks[n]) == popped
-      if popped is not none { @model.note(:item(n, items.size)) }
-    }
-    :truncate(pick, size) => {
-      n = picked(@stacks.size, pick)
-      edit items = @model.world.stacks.get(n) else {
-        expect @store.truncate(@stacks[n], size) fails StaleHandle {}
-        return
-      }
-
-      @store.truncate(@stacks[n], size)
-      size_before = items.size
-      items.truncate(size)
-      for position in Int(size)..size_before { @model.note(:item(n, position)) }
-    }
-    :new_table => {
-      @model.world.tables[@tables.size] = []
-      @tables.push(@store.new_table())
-    }
+    :new_cell(value) => @run_new_cell("{value}")
+    :set(pick, value) => @run_set(picked(@cells.size, pick), "{value}")
+    :update(pick, ending) => @run_update(picked(@cells.size, pick), ending)
+    :new_counter(start) => @run_new_counter(start)
+    :set_count(pick, count) => @run_set_count(picked(@counters.size, pick), count)
+    :add(pick, amount) => @run_add(picked(@counters.size, pick), amount)
+    :new_stack => @run_new_stack()
+    :push(pick, value) => @run_push(picked(@stacks.size, pick), "{value}")
+    :pop(pick) => @run_pop(picked(@stacks.size, pick))
+    :truncate(pick, size) => @run_truncate(picked(@stacks.size, pick), size)
+    :new_table => @run_new_table()
     :put(pick, key, value) => @run_put(picked(@tables.size, pick), picked_key(key), "{value}")
     :update_key(pick, key, ending) => {
       @run_update_key(picked(@tables.size, pick), picked_key(key), ending)
@@ -266,6 +165,167 @@ fn Pair.run(edit self, step: Step) {
     :clear(pick) => @run_clear(picked(@tables.size, pick))
     :discard(pick) => @run_discard(picked(@tables.size, pick))
   }
+}
+
+fn Pair.run_checkpoint(edit self) {
+  @model.snapshots.push(Snapshot { number: @checkpoints.size, world: @model.world })
+  @checkpoints.push(@store.checkpoint())
+}
+
+fn Pair.run_commit(edit self, n: Int) {
+  level = @model.level_of(n) else {
+    expect @store.commit(@checkpoints[n]) fails ClosedCheckpoint {}
+    return
+  }
+
+  @store.commit(@checkpoints[n])
+  @model.commit(level)
+}
+
+fn Pair.run_rollback(edit self, n: Int) {
+  level = @model.level_of(n) else {
+    expect @store.rollback(@checkpoints[n]) fails ClosedCheckpoint {}
+    return
+  }
+
+  @store.rollback(@checkpoints[n])
+  @model.rollback(level)
+}
+
+// The steps may be any at all, so they can nest attempts, leave checkpoints open, and close the
+// ones around this attempt.
+fn Pair.run_attempt(edit self, steps: [Step], ending: Ending) {
+  level = @model.snapshots.size
+  @model.snapshots.push(Snapshot { number: none, world: @model.world })
+
+  // The pair needs its store to take the steps, so it borrows it back from the attempt.
+  var store = replace(edit @store, Store<Text>.new()), answer: Int? = none
+  seen = ending_of(() => {
+    answer = store.attempt((edit trial) => {
+      swap(edit @store, edit trial)
+      @run_all(steps) catch refusal { panic("the model allows a step that failed: {refusal}") }
+      swap(edit @store, edit trial)
+      end(ending)
+      steps.size
+    })
+  })
+
+  @store = store
+  is_still_open = @model.snapshots.get(level) is some(snapshot) and snapshot.number is none
+  if not is_still_open {
+    expect seen == :closed
+  } else if ending == :finish {
+    expect seen == :finish and answer == steps.size
+    @model.commit(level)
+  } else {
+    expect seen == ending
+    @model.rollback(level)
+  }
+}
+
+fn Pair.run_new_cell(edit self, value: Text) {
+  @model.world.cells[@cells.size] = value
+  @cells.push(@store.new_cell(value))
+}
+
+fn Pair.run_set(edit self, n: Int, value: Text) {
+  edit cell = @model.world.cells.get(n) else {
+    expect @store.set(@cells[n], value) fails StaleHandle {}
+    return
+  }
+
+  @store.set(@cells[n], value)
+  cell = value
+  @model.note(:cell(n))
+}
+
+fn Pair.run_update(edit self, n: Int, ending: Ending) {
+  edit cell = @model.world.cells.get(n) else {
+    expect @store.update(@cells[n], (edit text) => text.add("!")) fails StaleHandle {}
+    return
+  }
+
+  seen = ending_of(() => {
+    @store.update(@cells[n], (edit text) => {
+      text.add("!")
+      end(ending)
+    })
+  })
+
+  expect seen == ending
+  cell.add("!")
+  @model.note(:cell(n))
+}
+
+fn Pair.run_new_counter(edit self, start: Int) {
+  @model.world.counters[@counters.size] = start
+  @counters.push(@store.new_counter(start))
+}
+
+fn Pair.run_set_count(edit self, n: Int, count: Int) {
+  edit counter = @model.world.counters.get(n) else {
+    expect @store.set_count(@counters[n], count) fails StaleHandle {}
+    return
+  }
+
+  @store.set_count(@counters[n], count)
+  counter = count
+  @model.note(:counter(n))
+}
+
+fn Pair.run_add(edit self, n: Int, amount: Int) {
+  edit counter = @model.world.counters.get(n) else {
+    expect @store.add(@counters[n], amount) fails StaleHandle {}
+    return
+  }
+
+  @store.add(@counters[n], amount)
+  counter += amount
+  @model.note(:counter(n))
+}
+
+fn Pair.run_new_stack(edit self) {
+  @model.world.stacks[@stacks.size] = []
+  @stacks.push(@store.new_stack())
+}
+
+fn Pair.run_push(edit self, n: Int, item: Text) {
+  edit items = @model.world.stacks.get(n) else {
+    expect @store.push(@stacks[n], item) fails StaleHandle {}
+    return
+  }
+
+  @store.push(@stacks[n], item)
+  items.push(item)
+  @model.note(:item(n, items.size - 1))
+}
+
+fn Pair.run_pop(edit self, n: Int) {
+  edit items = @model.world.stacks.get(n) else {
+    expect @store.pop(@stacks[n]) fails StaleHandle {}
+    return
+  }
+
+  popped = items.pop()
+  expect @store.pop(@stacks[n]) == popped
+  if popped is not none { @model.note(:item(n, items.size)) }
+}
+
+fn Pair.run_truncate(edit self, n: Int, size: Size) {
+  edit items = @model.world.stacks.get(n) else {
+    expect @store.truncate(@stacks[n], size) fails StaleHandle {}
+    return
+  }
+
+  @store.truncate(@stacks[n], size)
+  size_before = items.size
+  items.truncate(size)
+  for position in size..size_before { @model.note(:item(n, position)) }
+}
+
+fn Pair.run_new_table(edit self) {
+  @model.world.tables[@tables.size] = []
+  @tables.push(@store.new_table())
 }
 
 fn Pair.run_put(edit self, n: Int, key: Text, value: Text) {
@@ -290,21 +350,14 @@ fn Pair.run_update_key(edit self, n: Int, key: Text, ending: Ending) {
     return
   }
 
-  var runs = 0, seen = Ending.finish
-  answer: Bool? = @store.update_key(@tables[n], key, (edit text) => {
-    runs += 1
-    text.add("!")
-    end(ending)
-  }) catch failure {
-    seen = match failure {
-      GaveUp(_) => :give_up
-      StaleHandle(_) => :stale
-      ClosedCheckpoint(_) => :closed
-      Overflow(_) => :overflow
-    }
-
-    none
-  }
+  var runs = 0, answer: Bool? = none
+  seen = ending_of(() => {
+    answer = @store.update_key(@tables[n], key, (edit text) => {
+      runs += 1
+      text.add("!")
+      end(ending)
+    })
+  })
 
   at = entries.find_where(entry => entry.0 == key) else {
     expect answer == false and runs == 0
@@ -348,44 +401,6 @@ fn Pair.run_discard(edit self, n: Int) {
   @model.world.tables.swap_remove(n)
   @model.note(:discard(n))
   @model.forget_lost_tables()
-}
-
-type Outcome = answered(Int) | failed(Ending)
-
-// The steps may be any at all, so they can nest attempts, leave checkpoints open, and close the
-// ones around this attempt.
-fn Pair.run_attempt(edit self, steps: [Step], ending: Ending) {
-  level = @model.snapshots.size
-  @model.snapshots.push(Snapshot { number: none, world: @model.world })
-
-  // The pair needs its store to take the steps, so it borrows it back from the attempt.
-  var store = replace(edit @store, Store<Text>.new())
-  outcome = store.attempt((edit trial) => {
-    swap(edit @store, edit trial)
-    @run_all(steps) catch refusal { panic("the model allows a step that failed: {refusal}") }
-    swap(edit @store, edit trial)
-    end(ending)
-    Outcome.answered(steps.size)
-  }) catch failure {
-    match failure {
-      GaveUp(_) => Outcome.failed(:give_up)
-      StaleHandle(_) => Outcome.failed(:stale)
-      ClosedCheckpoint(_) => Outcome.failed(:closed)
-      Overflow(_) => Outcome.failed(:overflow)
-    }
-  }
-
-  @store = store
-  is_still_open = @model.snapshots.get(level) is some(snapshot) and snapshot.number is none
-  if not is_still_open {
-    expect outcome == :failed(:closed)
-  } else if ending == :finish {
-    expect outcome == :answered(steps.size)
-    @model.commit(level)
-  } else {
-    expect outcome == :failed(ending)
-    @model.rollback(level)
-  }
 }
 
 fn Pair.expect_agreement(self) {
@@ -448,7 +463,9 @@ test "the store agrees with one that's copied at each checkpoint" (steps: List<S
   pair.unwind()
 }
 
-// Any step but an attempt. It mostly closes the innermost checkpoint, so that nests get deep.
+// Any step but an attempt or a discard. It mostly closes the innermost checkpoint, so that nests
+// get deep. It makes so few tables that discards would soon leave none to write to, so the runs
+// that discard tables draw those steps themselves.
 fn Pair.random_step(self, edit rng: random.Rng) -> Step {
   pick = u8(rng.below(6))
   value = u8(rng.below(100))
@@ -462,7 +479,8 @@ fn Pair.random_step(self, edit rng: random.Rng) -> Step {
     15 => [Step.new_cell(value), :new_counter(1), :new_stack, :new_table][value % 4]
     16..=20 => :set(pick, value)
     21..=22 => :update(pick, random_ending(edit rng))
-    23..=26 => :add(pick, i8(value))
+    23..=25 => :add(pick, i8(value))
+    26 => :set_count(pick, i8(value))
     27..=33 => :push(pick, value)
     34..=38 => :pop(pick)
     39 => :truncate(pick, value % 4)
