@@ -74,10 +74,7 @@ pub type Store<T: Owned, K: Key + Owned + Copy = Text> {
   claim @trail.is_valid() and @has_only_given_ids()
   // `attempt` is left out since its action could do anything, even replace the store. proved.stet
   // covers the actions that only make the store's calls.
-  claim every pub method except [attempt] {
-    @keeps_snapshots(old self) and @revives_nothing(old self)
-  }
-  claim every pub method except [attempt] { @label == old @label and @follows(old self) }
+  claim every pub method except [attempt] { @keeps_snapshots(old self) and @follows(old self) }
   claim every pub method except [attempt, checkpoint, commit, rollback] {
     identical(@trail.levels, old @trail.levels)
   }
@@ -145,7 +142,7 @@ pub fn Store.rollback(edit self, checkpoint: Checkpoint) fails ClosedCheckpoint 
   prove every then: Store<T, K> {
     if (old self).remembers(checkpoint, then) { @reads_like(then) }
   } by {
-    equal_slots_read_alike(self, then)
+    pruned_slots_read_alike(self, then)
   }
 }
 
@@ -172,7 +169,7 @@ pub fn Store.commit(edit self, checkpoint: Checkpoint) fails ClosedCheckpoint {
     proof slots.pruning_adds_up(@trail.slots, before, old @trail.slots)
   }
 
-  proof equal_slots_read_alike(self, old self)
+  proof pruned_slots_read_alike(self, old self)
 }
 
 // Runs `action` under a checkpoint of its own. If it returns, its changes are committed. If it

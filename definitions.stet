@@ -77,8 +77,9 @@ pub spec fn Store.keeps_snapshots(self, before: Store<T, K>) -> Bool {
   }
 }
 
-// This store can have come from `before` by any number of calls. A checkpoint that was open then
-// and still is stands for the same contents, and so do all those around it.
+// This store can have come from `before` by any number of calls. It has the same label, and revives
+// nothing. A checkpoint that was open then and still is stands for the same contents, and so do all
+// those around it.
 pub spec fn Store.follows(self, before: Store<T, K>) -> Bool {
   @revives_nothing(before) and every depth, level in @trail.levels {
     if before.has_given(level.id) {
@@ -109,8 +110,8 @@ spec fn Store.has_only_given_ids(self) -> Bool {
     }
 }
 
-// A closed checkpoint stays closed, and a stale handle stays stale, as does another store's. The
-// exception is a discarded table that's being kept for a rollback.
+// A closed checkpoint stays closed, and a stale handle stays stale. So does another store's, since
+// the label is the same. The exception is a discarded table that's being kept for a rollback.
 pub spec fn Store.revives_nothing(self, before: Store<T, K>) -> Bool {
   @label == before.label
     and before.next_id <= @next_id

@@ -3,7 +3,8 @@
 
 part of backtrack
 
-proof fn equal_slots_read_alike<T: Owned, K: Key + Owned + Copy>(a: Store<T, K>, b: Store<T, K>) {
+// Freeing discarded tables changes nothing that a handle reads. That covers equal slots too.
+proof fn pruned_slots_read_alike<T: Owned, K: Key + Owned + Copy>(a: Store<T, K>, b: Store<T, K>) {
   require a.label == b.label and a.trail.slots.is_pruned_from(b.trail.slots)
   claim a.reads_like(b)
 
@@ -20,6 +21,26 @@ proof fn all_but_tables_read_alike<T: Owned, K: Key + Owned + Copy>(
   require a.label == b.label and a.trail.slots.equals_but_for_tables(b.trail.slots)
   claim a.same_cells(b) and a.same_counters(b) and a.same_stacks(b)
 
+  cells_and_counters_read_alike(a, b)
+  prove every stack: Stack<T> { a.same_stack(b, stack) } by {
+    prove every position: Size {
+      identical(a.found_item(stack, position), b.found_item(stack, position))
+    } by {
+      prove identical(
+        a.trail.slots.content(:item(stack.index, position)),
+        b.trail.slots.content(:item(stack.index, position)),
+      )
+    }
+  }
+}
+
+proof fn cells_and_counters_read_alike<T: Owned, K: Key + Owned + Copy>(
+  a: Store<T, K>,
+  b: Store<T, K>,
+) {
+  require a.label == b.label and a.trail.slots.has_cells_and_counters_of(b.trail.slots)
+  claim a.same_cells(b) and a.same_counters(b)
+
   prove every cell: Cell<T> { a.same_cell(b, cell) } by {
     prove identical(
       a.trail.slots.content(:cell(cell.index)),
@@ -32,17 +53,6 @@ proof fn all_but_tables_read_alike<T: Owned, K: Key + Owned + Copy>(
       a.trail.slots.content(:counter(counter.index)),
       b.trail.slots.content(:counter(counter.index)),
     )
-  }
-
-  prove every stack: Stack<T> { a.same_stack(b, stack) } by {
-    prove every position: Size {
-      identical(a.found_item(stack, position), b.found_item(stack, position))
-    } by {
-      prove identical(
-        a.trail.slots.content(:item(stack.index, position)),
-        b.trail.slots.content(:item(stack.index, position)),
-      )
-    }
   }
 }
 
@@ -73,22 +83,13 @@ proof fn shortened_slots_read_alike<T: Owned, K: Key + Owned + Copy>(
   require now.trail.slots.differs_only_from(before.trail.slots, stack.index, now.size(stack))
   claim now.only_top_changed(before, stack)
 
-  a = now.trail.slots
-  b = before.trail.slots
-  prove every cell: Cell<T> { now.same_cell(before, cell) } by {
-    prove identical(a.content(:cell(cell.index)), b.content(:cell(cell.index)))
-  }
-
-  prove every counter: Counter { now.same_counter(before, counter) } by {
-    prove identical(a.content(:counter(counter.index)), b.content(:counter(counter.index)))
-  }
-
+  cells_and_counters_read_alike(now, before)
   prove every other: Stack<T> { now.same_bottom(before, other) } by {
     prove every position in 0..(now.found_size(other) else 0) {
       identical(now.found_item(other, position), before.found_item(other, position))
     } by {
       place = Place<K>.item(other.index, position)
-      prove identical(a.content(place), b.content(place))
+      prove identical(now.trail.slots.content(place), before.trail.slots.content(place))
     }
   }
 
@@ -107,17 +108,9 @@ proof fn cleared_slots_read_alike<T: Owned, K: Key + Owned + Copy>(
   require now.trail.slots.differs_only_in(before.trail.slots, table.index)
   claim now.only_table_changed(before, table)
 
-  a = now.trail.slots
-  b = before.trail.slots
-  prove every cell: Cell<T> { now.same_cell(before, cell) } by {
-    prove identical(a.content(:cell(cell.index)), b.content(:cell(cell.index)))
-  }
-
-  prove every counter: Counter { now.same_counter(before, counter) } by {
-    prove identical(a.content(:counter(counter.index)), b.content(:counter(counter.index)))
-  }
-
-  prove identical(a.content(:discarded(table.index)), b.content(:discarded(table.index)))
+  all_but_tables_read_alike(now, before)
+  mark = Place<K>.discarded(table.index)
+  prove identical(now.trail.slots.content(mark), before.trail.slots.content(mark))
   prove every other: Table<T> { other == table or now.same_table(before, other) } by {
     if other.index != table.index { tables_read_alike(now, before, other) }
   }

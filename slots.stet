@@ -440,6 +440,17 @@ pub spec fn Slots.equals(self, other: Slots<T, K>) -> Bool {
     and (every i, stack in other.stacks { @stacks[i].size == stack.size })
 }
 
+// The two have the same cells and counters, which hold the same.
+pub spec fn Slots.has_cells_and_counters_of(self, other: Slots<T, K>) -> Bool {
+  @cells.size == other.cells.size
+    and @counters.size == other.counters.size
+    and (every i, cell in other.cells { @cells[i].id == cell.id })
+    and (every i, counter in other.counters { @counters[i].id == counter.id })
+    and every place: Place<K> {
+      if place is :cell(_) | :counter(_) { identical(@content(place), other.content(place)) }
+    }
+}
+
 // The two have the same cells, counters and stacks, which hold the same.
 pub spec fn Slots.equals_but_for_tables(self, other: Slots<T, K>) -> Bool {
   @cells.size == other.cells.size
