@@ -440,8 +440,8 @@ test "keys that are gone leave nothing in their table once their saves are gone"
 
   if should_commit { store.commit(outer) } else { store.rollback(inner) }
   slots = store.trail.slots.tables[table.index]
-  expect slots.entries.keys() == [-1] and slots.saves.size == store.trail_size()
-  expect store.trail_size() == Int(not should_commit) and slots.most_saves <= 64
+  expect slots.entries.keys() == [-1] and slots.notes.size == store.trail_size()
+  expect store.trail_size() == Int(not should_commit) and slots.most_notes <= 64
 }
 
 test "each failure says what went wrong" {

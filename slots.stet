@@ -1,14 +1,15 @@
-// The store's current values. Each is in a slot, which also has room to note where on the trail it
-// was last saved. This module works with positions, and leaves it to the store to check handles.
+// The store's current values. Each is in a slot, which also knows its *last save*: the position on
+// the trail of its newest old value. This module works with positions, and leaves it to the store
+// to check handles.
 
 import ./roster { Roster }
-import ./tables { Entry, TableSlots, unsaved }
+import ./tables { Entry, TableSlots, no_note, unsaved }
 
-pub data Slot<V: Owned> { id: Int, value: V, saved_at: Int = unsaved }
+pub data Slot<V: Owned> { id: Int, value: V, last_save: Int = unsaved }
 
 // Each position in a stack is a slot, which a push fills and a pop empties. So it's saved at most
 // once per level, like a cell, however often its item is popped and replaced.
-pub data ItemSlot<T: Owned> { item: T? = none, saved_at: Int = unsaved }
+pub data ItemSlot<T: Owned> { item: T? = none, last_save: Int = unsaved }
 
 // The first `size` slots have items. The others are kept, since saves may refer to them.
 pub data StackSlots<T: Owned> { id: Int, size: Size = 0, slots: List<ItemSlot<T>> = [] }
@@ -40,8 +41,8 @@ pub type Content<T: Owned, K: Key + Owned + Copy> =
   | discarded(Size, Bool)
 
 // A Content keeps this in a box, so that the saves of other slots needn't have room for a key.
-// Once it's on the trail, `note` is the position of the key's note in its table's `saves`.
-pub data TableKey<K: Key + Owned + Copy> { index: Size, key: K, note: Size = 0 }
+// It's told where the key's note is as it goes on the trail.
+pub data TableKey<K: Key + Owned + Copy> { index: Size, key: K, note_position: Int = no_note }
 
 pub fn entry_content<T: Owned, K: Key + Owned + Copy>(
   index: Size,
@@ -61,14 +62,12 @@ pub spec fn Content.place(self) -> Place<K> {
   }
 }
 
-const no_note = -1
-
-pub spec fn Content.note(self) -> Int {
-  if self is :entry(slot, _) { slot.note } else { no_note }
+pub spec fn Content.note_position(self) -> Int {
+  if self is :entry(slot, _) { slot.note_position } else { no_note }
 }
 
-// Just the place and the value, as `Slots.content` gives them.
-pub spec fn Content.without_note(self) -> Content<T, K> {
+// The content without its note position, as `Slots.content` gives it.
+pub spec fn Content.place_and_value(self) -> Content<T, K> {
   if self is :entry(slot, entry) {
     :entry(Box.of(TableKey { index: slot.index, key: slot.key }), entry)
   } else {
@@ -76,74 +75,64 @@ pub spec fn Content.without_note(self) -> Content<T, K> {
   }
 }
 
-// Where the slot that this content is for was last saved.
-pub inline fn Slots.saved_at(self, content: Content<T, K>) -> Int {
+// A slot's last save is read and set in two ways, which differ only for a key. The `_by_hash` calls
+// take any content, and hash its key. The `_by_note` calls take a content that's on the trail, and
+// never read its key, which may be long. The claims call it `last_save`, however it's reached.
+
+pub inline fn Slots.last_save_by_hash(self, content: Content<T, K>) -> Int {
   match content {
-    :cell(index, _) => @cells[index].saved_at
-    :counter(index, _) => @counters[index].saved_at
-    :item(index, position, _) => @stacks[index].slots[position].saved_at
-    :entry(slot, _) => @tables[slot.index].saved_at(slot.key)
-    :discarded(index, _) => @tables[index].discard_saved_at
+    :cell(index, _) => @cells[index].last_save
+    :counter(index, _) => @counters[index].last_save
+    :item(index, position, _) => @stacks[index].slots[position].last_save
+    :entry(slot, _) => @tables[slot.index].last_save_by_hash(slot.key)
+    :discarded(index, _) => @tables[index].discard_last_save
   }
 }
 
-pub inline fn Slots.set_saved_at(edit self, content: Content<T, K>, at: Int) {
-  spec place = content.place()
-
-  proved require @covers(content.place())
-  claim @has_only_noted(old self, place, at)
-
-  match content {
-    :cell(index, _) => @cells[index].saved_at = at
-    :counter(index, _) => @counters[index].saved_at = at
-    :item(index, position, _) => @stacks[index].slots[position].saved_at = at
-    :entry(slot, _) => @tables[slot.index].set_saved_at(slot.key, at)
-    :discarded(index, _) => @tables[index].discard_saved_at = at
-  }
-}
-
-// Notes that this content's slot is being saved at `at`. A key's content is told where its note is.
-pub inline fn Slots.note_save(edit self, edit content: Content<T, K>, at: Size) {
+// This also tells a key's content where its note is, for the `_by_note` calls.
+pub inline fn Slots.set_last_save_by_hash(edit self, edit content: Content<T, K>, at: Int) {
   spec place = (old content).place()
 
   proved require @covers(content.place())
-  claim @has_only_noted(old self, place, at)
-  claim content.place() == place and content.note() == @note(place)
-  claim identical(content.without_note(), (old content).without_note())
-  claim if (old self).last_save(place) == unsaved {
+  claim @has_only_set_last_save(old self, place, at)
+  claim content.place() == place and content.note_position() == @note_position(place)
+  claim identical(content.place_and_value(), (old content).place_and_value())
+  claim if (old self).last_save(place) == unsaved and at != unsaved {
     every other: Place<K> {
       if (old self).last_save(other) != unsaved { not @is_noted_no_later(place, other) }
     }
   }
 
-  if edit content is :entry(slot, _) {
-    slot.note = @tables[slot.index].note_save(slot.key, at)
-  } else {
-    @set_saved_at(content, at)
+  match edit content {
+    :cell(index, _) => @cells[index].last_save = at
+    :counter(index, _) => @counters[index].last_save = at
+    :item(index, position, _) => @stacks[index].slots[position].last_save = at
+    :entry(slot, _) => slot.note_position = @tables[slot.index].set_last_save_by_hash(slot.key, at)
+    :discarded(index, _) => @tables[index].discard_last_save = at
   }
 }
 
-// This is `saved_at` for a content that's on the trail. It doesn't read a key, which may be long.
-pub inline fn Slots.latest_save(self, saved: Content<T, K>) -> Int {
-  proved require @has(saved.place()) and saved.note() == @note(saved.place())
+pub inline fn Slots.last_save_by_note(self, saved: Content<T, K>) -> Int {
+  proved require @has(saved.place()) and saved.note_position() == @note_position(saved.place())
   claim result == @last_save(saved.place())
 
   if saved is :entry(slot, _) {
-    @tables[slot.index].saves.value_at(slot.note)
+    @tables[slot.index].notes.value_at(slot.note_position)
   } else {
-    @saved_at(saved)
+    @last_save_by_hash(saved)  // It has no key to hash.
   }
 }
 
-// Notes that a slot's latest save has moved to `at`. This doesn't read a key either.
-pub inline fn Slots.move_save(edit self, saved: Content<T, K>, at: Size) {
-  proved require @has(saved.place()) and saved.note() == @note(saved.place())
-  claim @has_only_noted(old self, saved.place(), at)
+pub inline fn Slots.set_last_save_by_note(edit self, saved: Content<T, K>, at: Size) {
+  proved require @has(saved.place()) and saved.note_position() == @note_position(saved.place())
+  claim @has_only_set_last_save(old self, saved.place(), at)
 
-  if saved is :entry(slot, _) {
-    @tables[slot.index].saves.value_at(slot.note) = at
-  } else {
-    @set_saved_at(saved, at)
+  match saved {
+    :cell(index, _) => @cells[index].last_save = at
+    :counter(index, _) => @counters[index].last_save = at
+    :item(index, position, _) => @stacks[index].slots[position].last_save = at
+    :entry(slot, _) => @tables[slot.index].notes.value_at(slot.note_position) = at
+    :discarded(index, _) => @tables[index].discard_last_save = at
   }
 }
 
@@ -153,9 +142,9 @@ pub inline fn Slots.exchange(edit self, take content: Content<T, K>) -> Content<
 
   proved require @covers(content.place())
   claim @has_shape_of(old self) and result.place() == place
-  claim identical(some(result.without_note()), (old self).content(place))
-  claim identical(@content(place), some((old content).without_note()))
-  claim result.note() == (old content).note() and @has_notes_of(old self)
+  claim identical(some(result.place_and_value()), (old self).content(place))
+  claim identical(@content(place), some((old content).place_and_value()))
+  claim result.note_position() == (old content).note_position() and @has_notes_of(old self)
   claim every other: Place<K> {
     other == place or identical(@content(other), (old self).content(other))
   }
@@ -175,14 +164,17 @@ pub inline fn Slots.exchange(edit self, take content: Content<T, K>) -> Content<
   }
 }
 
-// Puts a saved value back in its slot, which was last saved at `at` before that.
+// Puts a saved value back in its slot, which was last saved at `at` before that. For speed, this
+// repeats `set_last_save_by_hash` and `exchange` in one match. Calling them would build a Content
+// for each replaced value only to drop it, which costs a write and its rollback 10 to 20% more.
 pub inline fn Slots.restore(edit self, take content: Content<T, K>, at: Int) {
   spec place = (old content).place()
 
   proved require @has(content.place()) and @is_counted()
   claim never panics
   claim @has_shape_of(old self)
-  claim identical(@content(place), some((old content).without_note())) and @last_save(place) == at
+  claim identical(@content(place), some((old content).place_and_value()))
+    and @last_save(place) == at
   claim @moves_notes_for(old self, place, at)
   claim every other: Place<K> {
     other == place or identical(@content(other), (old self).content(other))
@@ -197,23 +189,23 @@ pub inline fn Slots.restore(edit self, take content: Content<T, K>, at: Int) {
   match take content {
     :cell(index, value) => {
       @cells[index].value = value
-      @cells[index].saved_at = at
+      @cells[index].last_save = at
     }
     :counter(index, value) => {
       @counters[index].value = value
-      @counters[index].saved_at = at
+      @counters[index].last_save = at
     }
     :item(index, position, item) => {
       _ = @stacks[index].exchange(position, item)
-      @stacks[index].slots[position].saved_at = at
+      @stacks[index].slots[position].last_save = at
     }
     :entry(slot, entry) => {
       _ = @tables[slot.index].exchange(slot.key, entry)
-      @tables[slot.index].set_saved_at(slot.key, at)
+      _ = @tables[slot.index].set_last_save_by_hash(slot.key, at)
     }
     :discarded(index, value) => {
       @tables[index].is_discarded = value
-      @tables[index].discard_saved_at = at
+      @tables[index].discard_last_save = at
     }
   }
 }
@@ -296,18 +288,18 @@ pub spec fn Slots.has(self, place: Place<K>) -> Bool {
 pub spec fn Slots.last_save(self, place: Place<K>) -> Int {
   if not @has(place) { return unsaved }
   match place {
-    :cell(index) => @cells[index].saved_at
-    :counter(index) => @counters[index].saved_at
-    :item(index, position) => @stacks[index].slots[position].saved_at
-    :entry(index, key) => @tables[index].saves.get(key) else unsaved
-    :discarded(index) => @tables[index].discard_saved_at
+    :cell(index) => @cells[index].last_save
+    :counter(index) => @counters[index].last_save
+    :item(index, position) => @stacks[index].slots[position].last_save
+    :entry(index, key) => @tables[index].notes.get(key) else unsaved
+    :discarded(index) => @tables[index].discard_last_save
   }
 }
 
-// Where a key's note is in its table's `saves`. Other slots have none, and nor does an unsaved key.
-pub spec fn Slots.note(self, place: Place<K>) -> Int {
+// Where a key's note is in its table's `notes`. Other slots have none, and nor does an unsaved key.
+pub spec fn Slots.note_position(self, place: Place<K>) -> Int {
   if place is :entry(index, key) and @has_table(index) {
-    @tables[index].saves.position(key) else no_note
+    @tables[index].notes.position(key) else no_note
   } else {
     no_note
   }
@@ -315,28 +307,37 @@ pub spec fn Slots.note(self, place: Place<K>) -> Int {
 
 // The two are keys of one table, and the note of the first is no later than the second's.
 pub spec fn Slots.is_noted_no_later(self, first: Place<K>, second: Place<K>) -> Bool {
-  first is :entry(index, _) and second.is_in_table(index) and @note(first) <= @note(second)
+  first is :entry(index, _)
+    and second.is_in_table(index)
+    and @note_position(first) <= @note_position(second)
 }
 
 pub spec fn Slots.has_notes_of(self, other: Slots<T, K>) -> Bool {
-  every place: Place<K> { @note(place) == other.note(place) }
+  every place: Place<K> { @note_position(place) == other.note_position(place) }
 }
 
 // This place's last save has been set to `at`. Each note stays where it is, unless the place's own
 // was removed, and a later one fills the gap.
 pub spec fn Slots.moves_notes_for(self, before: Slots<T, K>, place: Place<K>, at: Int) -> Bool {
-  (at == unsaved or before.last_save(place) == unsaved or @note(place) == before.note(place))
+  (at == unsaved
+      or before.last_save(place) == unsaved
+      or @note_position(place) == before.note_position(place))
     and every other: Place<K> {
       other == place
-        or @note(other) == before.note(other)
+        or @note_position(other) == before.note_position(other)
         or (at == unsaved
           and before.is_noted_no_later(place, other)
-          and @note(other) == before.note(place))
+          and @note_position(other) == before.note_position(place))
     }
 }
 
 // This place's last save has been set to `at`, and no other slot or value has changed.
-pub spec fn Slots.has_only_noted(self, before: Slots<T, K>, place: Place<K>, at: Int) -> Bool {
+pub spec fn Slots.has_only_set_last_save(
+  self,
+  before: Slots<T, K>,
+  place: Place<K>,
+  at: Int,
+) -> Bool {
   @has_shape_of(before)
     and @last_save(place) == at
     and (every other: Place<K> {
@@ -595,7 +596,7 @@ pub proof fn others_outlast_tables<T: Owned, K: Key + Owned + Copy>(
       before.covers(place)
         and now.has(place) == before.has(place)
         and now.last_save(place) == before.last_save(place)
-        and now.note(place) == before.note(place)
+        and now.note_position(place) == before.note_position(place)
         and identical(now.content(place), before.content(place))
     }
   }

@@ -1,13 +1,20 @@
 // One table's keys and values, and where on the trail each key was last saved.
+//
+// An absent key can have a save too, so that isn't recorded in its entry. Instead, each key that
+// has a save has a *note*, which holds its last save. A note can be reached in two ways:
+// - `_by_hash` looks the key up, which takes time for the key's length.
+// - `_by_note` is given the note's own position in `notes`, and never reads the key.
 
-// Stands for a position on the trail, where there's no save to point to. It's before every level.
+// The last save of a slot that has none. As a position on the trail, it's before every level.
 pub const unsaved = -1
 
-// A key's note says where on the trail it was last saved. A key with no save has no note.
-type Saved = Int where it != unsaved
+// The note position of anything that has no note.
+pub const no_note = -1
 
-// Room for this many saves is kept, so that small levels don't allocate it again and again.
-const spare_saves = 64
+type Note = Int where it != unsaved
+
+// Room for this many notes is kept, so that small levels don't allocate it again and again.
+const spare_notes = 64
 
 // A key that was added later has a higher rank. The rank is saved with the value, so a rollback
 // restores a table's order without looking at its other keys.
@@ -18,36 +25,38 @@ pub data Entry<T: Owned> { rank: Int, value: T }
 pub data TableSlots<T: Owned, K: Key + Owned + Copy> {
   id: Int,
   entries: Map<K, Entry<T>> = Map(),
-  saves: Map<K, Saved> = Map(),
-  most_saves: Size = 0,  // The largest that `saves` has been since it last gave back its room.
+  notes: Map<K, Note> = Map(),
+  most_notes: Size = 0,  // The largest that `notes` has been since it last gave back its room.
   next_rank: Int = 0,
   // This is a slot too. A discarded table keeps its entries in place, for a rollback to bring back.
   is_discarded: Bool = false,
-  discard_saved_at: Int = unsaved,
+  discard_last_save: Int = unsaved,
 }
 
-pub fn TableSlots.saved_at(self, key: K) -> Int { @saves.get(key) else unsaved }
+pub fn TableSlots.last_save_by_hash(self, key: K) -> Int { @notes.get(key) else unsaved }
 
-// Notes where a key was last saved, and returns that note's position in `saves`.
-pub fn TableSlots.note_save(edit self, key: K, at: Saved) -> Size {
-  note = @saves.position_or_insert(key, at)
-  @saves.value_at(note) = at
-  @most_saves = max(@most_saves, @saves.size)
-  note
+// Sets a key's last save, and returns its note's position. An unsaved key is left with no note.
+pub inline fn TableSlots.set_last_save_by_hash(edit self, key: K, at: Int) -> Int {
+  if at != unsaved { return @put_note(key, at) }
+  @remove_note(key)
+  no_note
 }
 
-pub fn TableSlots.set_saved_at(edit self, key: K, at: Int) {
-  if at != unsaved {
-    _ = @note_save(key, at)
-    return
-  }
+fn TableSlots.put_note(edit self, key: K, note: Note) -> Size {
+  position = @notes.position_or_insert(key, note)
+  @notes.value_at(position) = note
+  @most_notes = max(@most_notes, @notes.size)
+  position
+}
 
-  @saves.swap_remove(key)
+// The last note moves into the gap.
+fn TableSlots.remove_note(edit self, key: K) {
+  @notes.swap_remove(key)
 
   // A level can try far more keys than the table ever holds. The removals so far pay for this.
-  if @most_saves > spare_saves and @saves.size < @most_saves / 4 {
-    @saves.shrink_to_fit()
-    @most_saves = @saves.size
+  if @most_notes > spare_notes and @notes.size < @most_notes / 4 {
+    @notes.shrink_to_fit()
+    @most_notes = @notes.size
   }
 }
 

@@ -4,8 +4,8 @@
 // trail it was last saved, so one comparison shows whether the innermost level has saved it yet.
 // A level has at most one save for each slot, so the order of its saves doesn't matter.
 //
-// A key may be of any length, so it's only looked up to write it, or to undo or drop one of its own
-// saves. A save that's just read or moved reaches its key's note by position.
+// A key may be of any length, so it's only hashed to write it, or to undo or drop one of its own
+// saves. A save that's just read or moved goes through the `_by_note` calls.
 
 import ./slots { Content, ItemSlot, Place, Slot, Slots, StackSlots }
 import ./tables { Entry, unsaved }
@@ -78,7 +78,7 @@ pub fn Trail.update_cell<T: Owned + Copy, K, E>(edit self, index: Size, change: 
   proved require @is_valid()
   claim @is_valid() and @saves_just(old self, :cell(index))
 
-  if @needs_save(@slots.cells[index].saved_at) { @set_cell(index, copy @slots.cells[index].value) }
+  if @needs_save(@slots.cells[index].last_save) { @set_cell(index, copy @slots.cells[index].value) }
   apply(edit @slots.cells[index].value, change)
 }
 
@@ -129,7 +129,7 @@ pub fn Trail.pop<T: Owned + Copy, K>(edit self, index: Size) -> T? {
   claim @is_valid() and @saves_just(old self, :item(index, @slots.stacks[index].size))
 
   position = @slots.stacks[index].size - 1
-  if not @needs_save(@slots.stacks[index].slots[position].saved_at) {
+  if not @needs_save(@slots.stacks[index].slots[position].last_save) {
     return @slots.stacks[index].exchange(position, none)
   }
 
@@ -155,7 +155,7 @@ pub fn Trail.update_key<T: Owned + Copy, K, E>(
   proved require @is_valid() and @slots.has_table(index)
   claim @is_valid() and @saves_just(old self, :entry(index, key))
 
-  if @needs_save(@slots.tables[index].saved_at(key)) {
+  if @needs_save(@slots.tables[index].last_save_by_hash(key)) {
     @put(index, key, copy @slots.tables[index].entries[key].value)
   }
 
@@ -251,19 +251,19 @@ fn Trail.drop_saves_of(edit self, index: Size) {
   claim @slots.last_save(:discarded(index)) == unsaved
   claim every key: K { @slots.last_save(:entry(index, key)) == unsaved }
 
-  while @slots.tables[index].saves.size > 0 {
+  while @slots.tables[index].notes.size > 0 {
     invariant @is_valid() and @has_only_dropped_saves(old self)
     decreases @saves.size
 
-    saves = @slots.tables[index].saves
-    at = saves.value_at(saves.size - 1)
-    prove @slots.last_save(:entry(index, saves.key_at(saves.size - 1))) == at
+    notes = @slots.tables[index].notes
+    at = notes.value_at(notes.size - 1)
+    prove @slots.last_save(:entry(index, notes.key_at(notes.size - 1))) == at
     @drop_save_of_new(at)
   }
 
-  discard_saved_at = @slots.tables[index].discard_saved_at
-  prove @slots.last_save(:discarded(index)) == discard_saved_at
-  if discard_saved_at != unsaved { @drop_save_of_new(discard_saved_at) }
+  discard_last_save = @slots.tables[index].discard_last_save
+  prove @slots.last_save(:discarded(index)) == discard_last_save
+  if discard_last_save != unsaved { @drop_save_of_new(discard_last_save) }
 }
 
 // Drops the save of a slot that no open level had, which is the only save of that slot.
@@ -291,14 +291,14 @@ inline fn Trail.write(edit self, take content: Content<T, K>) {
   proved require @is_sound() and @saves_once() and @is_noted() and @slots.covers(content.place())
   claim @is_sound() and @saves_once() and @is_noted() and @saves_just(old self, place_written)
   claim identical(@levels, old @levels) and @slots.has_shape_of(old @slots)
-  claim identical(@slots.content(place_written), some((old content).without_note()))
+  claim identical(@slots.content(place_written), some((old content).place_and_value()))
   claim every other: Place<K> {
     other == place_written or identical(@slots.content(other), (old @slots).content(other))
   }
 
-  previous = @slots.saved_at(content)
+  previous = @slots.last_save_by_hash(content)
   if @needs_save(previous) {
-    @slots.note_save(edit content, @saves.size)
+    @slots.set_last_save_by_hash(edit content, @saves.size)
     @saves.push(Save { content: @slots.exchange(content), previous })
   } else {
     _ = @slots.exchange(content)
@@ -306,8 +306,8 @@ inline fn Trail.write(edit self, take content: Content<T, K>) {
 }
 
 // Whether a slot that was last saved at this position has to be saved before it changes.
-fn Trail.needs_save(self, saved_at: Int) -> Bool {
-  @levels.last() is some(level) and saved_at < level.start
+fn Trail.needs_save(self, last_save: Int) -> Bool {
+  @levels.last() is some(level) and last_save < level.start
 }
 
 pub fn Trail.open_level(edit self, id: Int) {
@@ -460,8 +460,8 @@ fn Trail.merge_level(edit self) {
         not outer.start <= @saves[later].previous < at
       }
 
-      latest = @slots.latest_save(@saves[at].content)
-      if latest >= inner.start { @drop_save(latest) }
+      last_save = @slots.last_save_by_note(@saves[at].content)
+      if last_save >= inner.start { @drop_save(last_save) }
     }
   }
 }
@@ -484,9 +484,9 @@ fn Trail.drop_save(edit self, at: Size) {
     identical(save, (old @saves)[if i == at { @saves.size } else { i }])
   }
 
-  save = @saves.swap_remove(at)
-  @slots.set_saved_at(save.content, save.previous)
-  if at < @saves.size { @slots.move_save(@saves[at].content, at) }
+  var save = @saves.swap_remove(at)
+  @slots.set_last_save_by_hash(edit save.content, save.previous)
+  if at < @saves.size { @slots.set_last_save_by_note(@saves[at].content, at) }
 }
 
 // The claims are written in terms of these definitions, which are never compiled.
@@ -555,7 +555,7 @@ spec fn Trail.can_restore(self, level: Level<T, K>) -> Bool {
     and every at in level.start..@saves.size {
       if level.snapshot.covers(@saves[at].content.place()) and @saves[at].previous < level.start {
         identical(
-          some(@saves[at].content.without_note()),
+          some(@saves[at].content.place_and_value()),
           level.snapshot.content(@saves[at].content.place()),
         )
       }
@@ -564,7 +564,9 @@ spec fn Trail.can_restore(self, level: Level<T, K>) -> Bool {
 
 // Each save of a key knows where its table has that key's note.
 spec fn Trail.is_noted(self) -> Bool {
-  every save in @saves { save.content.note() == @slots.note(save.content.place()) }
+  every save in @saves {
+    save.content.note_position() == @slots.note_position(save.content.place())
+  }
 }
 
 // The saves before `start` know where their notes are, and those come before the notes of the keys
@@ -572,7 +574,7 @@ spec fn Trail.is_noted(self) -> Bool {
 spec fn Trail.keeps_notes_before(self, start: Int) -> Bool {
   every at, save in @saves {
     if at < start {
-      save.content.note() == @slots.note(save.content.place())
+      save.content.note_position() == @slots.note_position(save.content.place())
         and every later in start..@saves.size {
           if @saves[later].previous == unsaved {
             not @slots.is_noted_no_later(@saves[later].content.place(), save.content.place())
@@ -698,7 +700,7 @@ pub spec fn Trail.gains_no_saves(self, before: Trail<T, K>) -> Bool {
   every place: Place<K> { @gains_no_save(before, place) }
 }
 
-// `has_saved` goes by a slot's own note of where it was saved. That agrees with the trail.
+// `has_saved` goes by the last save that a slot has on record. That agrees with the trail.
 pub proof fn has_saved_means_on_trail<T: Owned, K: Key + Owned + Copy>(
   trail: Trail<T, K>,
   place: Place<K>,
