@@ -639,7 +639,7 @@ pub fn Store.discard(edit self, table: Table<T>) fails StaleHandle {
   claim every other: Table<T> { other == table or @same_table(old self, other) }
   claim @same_cells(old self) and @same_counters(old self) and @same_stacks(old self)
   claim every place: Place<K> {
-    place == :discarded(table.index) or @gains_no_save(old self, place)
+    place == :mark(table.index) or @gains_no_save(old self, place)
   }
 
   if not @has_table(table) { fail StaleHandle {} }

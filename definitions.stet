@@ -6,7 +6,7 @@ part of backtrack
 internal spec fn Cell.place<T, K: Key + Owned + Copy>(self) -> Place<K> { :cell(@index) }
 internal spec fn Counter.place<K: Key + Owned + Copy>(self) -> Place<K> { :counter(@index) }
 
-internal spec fn Stack.owns<T, K: Key + Owned + Copy>(self, place: Place<K>) -> Bool {
+internal spec fn Stack.is_item_place<T, K: Key + Owned + Copy>(self, place: Place<K>) -> Bool {
   place.is_in_stack(@index, 0)
 }
 
@@ -14,20 +14,21 @@ internal spec fn Stack.place<T, K: Key + Owned + Copy>(self, position: Size) -> 
   :item(@index, position)
 }
 
-internal spec fn Table.owns<T, K: Key + Owned + Copy>(self, place: Place<K>) -> Bool {
-  place.is_in_table(@index)
+internal spec fn Table.is_key_place<T, K: Key + Owned + Copy>(self, place: Place<K>) -> Bool {
+  place.is_key_of(@index)
 }
 
 internal spec fn Table.place<T, K: Key + Owned + Copy>(self, key: K) -> Place<K> {
   :entry(@index, key)
 }
 
-internal spec fn Table.own_place<T, K: Key + Owned + Copy>(self) -> Place<K> { :discarded(@index) }
+// The slot that holds whether the table is discarded.
+internal spec fn Table.mark_place<T, K: Key + Owned + Copy>(self) -> Place<K> { :mark(@index) }
 
-// The table is good, or has been discarded and is being kept for a rollback.
+// The table is good, or is discarded but kept. slots.stet explains a table's states.
 internal spec fn Store.keeps_table(self, table: Table<T>) -> Bool {
   table.label == @label
-    and @trail.slots.has_table(table.index)
+    and @trail.slots.keeps_table(table.index)
     and @trail.slots.tables[table.index].id == table.id
 }
 
@@ -106,7 +107,7 @@ spec fn Store.has_only_given_ids(self) -> Bool {
     and (every counter in @trail.slots.counters { @has_given(counter.id) })
     and (every stack in @trail.slots.stacks { @has_given(stack.id) })
     and every index: Size {
-      if @trail.slots.has_table(index) { @has_given(@trail.slots.tables[index].id) }
+      if @trail.slots.keeps_table(index) { @has_given(@trail.slots.tables[index].id) }
     }
 }
 

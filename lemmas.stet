@@ -10,7 +10,7 @@ proof fn pruned_slots_read_alike<T: Owned, K: Key + Owned + Copy>(a: Store<T, K>
 
   all_but_tables_read_alike(a, b)
   prove every table: Table<T> { a.same_table(b, table) } by {
-    if a.trail.slots.has_table(table.index) { tables_read_alike(a, b, table) }
+    if a.trail.slots.keeps_table(table.index) { tables_read_alike(a, b, table) }
   }
 }
 
@@ -63,8 +63,8 @@ proof fn tables_read_alike<T: Owned, K: Key + Owned + Copy>(
 ) {
   require a.label == b.label and a.keeps_table(table) == b.keeps_table(table)
   require identical(
-    a.trail.slots.content(:discarded(table.index)),
-    b.trail.slots.content(:discarded(table.index)),
+    a.trail.slots.content(:mark(table.index)),
+    b.trail.slots.content(:mark(table.index)),
   )
   require every key: K {
     identical(a.trail.slots.content(table.place(key)), b.trail.slots.content(table.place(key)))
@@ -109,7 +109,7 @@ proof fn cleared_slots_read_alike<T: Owned, K: Key + Owned + Copy>(
   claim now.only_table_changed(before, table)
 
   all_but_tables_read_alike(now, before)
-  mark = Place<K>.discarded(table.index)
+  mark = Place<K>.mark(table.index)
   prove identical(now.trail.slots.content(mark), before.trail.slots.content(mark))
   prove every other: Table<T> { other == table or now.same_table(before, other) } by {
     if other.index != table.index { tables_read_alike(now, before, other) }

@@ -465,11 +465,11 @@ spec fn Call.writes(self, place: Place<Text>) -> Bool {
   match self {
     :set(cell, _) | :update(cell, _, _) => place == cell.place<Text>()
     :set_count(counter, _) | :add(counter, _) => place == counter.place<Text>()
-    :push(stack, _) | :pop(stack) | :truncate(stack, _) => stack.owns(place)
+    :push(stack, _) | :pop(stack) | :truncate(stack, _) => stack.is_item_place(place)
     :put(table, key, _) | :update_key(table, key, _, _) | :remove(table, key) =>
       place == table.place(key)
-    :clear(table) => table.owns(place)
-    :discard(table) => place == table.own_place<Text>()
+    :clear(table) => table.is_key_place(place)
+    :discard(table) => place == table.mark_place<Text>()
     :attempt(calls, _) => calls.any(call => call.writes(place))
     :checkpoint | :commit(_) | :rollback(_) => false
     :new_cell(_) | :new_counter(_) | :new_stack | :new_table => false

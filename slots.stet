@@ -14,23 +14,32 @@ pub data ItemSlot<T: Owned> { item: T? = none, last_save: Int = unsaved }
 // The first `size` slots have items. The others are kept, since saves may refer to them.
 pub data StackSlots<T: Owned> { id: Int, size: Size = 0, slots: List<ItemSlot<T>> = [] }
 
+// A table is in one of three states:
+// - *Good.* The roster has its index, and its handle works.
+// - *Discarded but kept,* since an open checkpoint had it. Its handle is refused, but it's still in
+//   the roster with all its entries, for a rollback to bring back.
+// - *Freed,* once no rollback can bring it back. The roster no longer has its index, which is left
+//   for a later table.
+//
+// The first two differ only in the table's *mark*, a slot that holds whether it's discarded, and is
+// saved and restored like any other. `keeps_table`, here and on the store, is true of both, while
+// `Store.has_table` is true only of a good table.
 pub data Slots<T: Owned, K: Key + Owned + Copy> {
   cells: List<Slot<T>> = [],
   counters: List<Slot<Int>> = [],
   stacks: List<StackSlots<T>> = [],
-  // Only the tables that the roster has are in use. The others have been freed.
   tables: List<TableSlots<T, K>> = [],
   roster: Roster = Roster.new(),
 }
 
 // Says which slot is meant. An item has its stack's index, and then its position in that stack.
-// An entry has its table's index, and then its key. A table's own slot says if it's discarded.
+// An entry has its table's index, and then its key. A mark has its table's index.
 pub type Place<K: Key + Owned + Copy> =
   | cell(Size)
   | counter(Size)
   | item(Size, Size)
   | entry(Size, K)
-  | discarded(Size)
+  | mark(Size)
 
 // A place, and a value for the slot that's there.
 pub type Content<T: Owned, K: Key + Owned + Copy> =
@@ -38,7 +47,7 @@ pub type Content<T: Owned, K: Key + Owned + Copy> =
   | counter(Size, Int)
   | item(Size, Size, T?)
   | entry(Box<TableKey<K>>, Entry<T>?)
-  | discarded(Size, Bool)
+  | mark(Size, Bool)
 
 // A Content keeps this in a box, so that the saves of other slots needn't have room for a key.
 // It's told where the key's note is as it goes on the trail.
@@ -58,7 +67,7 @@ pub spec fn Content.place(self) -> Place<K> {
     :counter(index, _) => :counter(index)
     :item(index, position, _) => :item(index, position)
     :entry(slot, _) => :entry(slot.index, slot.key)
-    :discarded(index, _) => :discarded(index)
+    :mark(index, _) => :mark(index)
   }
 }
 
@@ -85,7 +94,7 @@ pub inline fn Slots.last_save_by_hash(self, content: Content<T, K>) -> Int {
     :counter(index, _) => @counters[index].last_save
     :item(index, position, _) => @stacks[index].slots[position].last_save
     :entry(slot, _) => @tables[slot.index].last_save_by_hash(slot.key)
-    :discarded(index, _) => @tables[index].discard_last_save
+    :mark(index, _) => @tables[index].mark_last_save
   }
 }
 
@@ -108,7 +117,7 @@ pub inline fn Slots.set_last_save_by_hash(edit self, edit content: Content<T, K>
     :counter(index, _) => @counters[index].last_save = at
     :item(index, position, _) => @stacks[index].slots[position].last_save = at
     :entry(slot, _) => slot.note_position = @tables[slot.index].set_last_save_by_hash(slot.key, at)
-    :discarded(index, _) => @tables[index].discard_last_save = at
+    :mark(index, _) => @tables[index].mark_last_save = at
   }
 }
 
@@ -132,7 +141,7 @@ pub inline fn Slots.set_last_save_by_note(edit self, saved: Content<T, K>, at: S
     :counter(index, _) => @counters[index].last_save = at
     :item(index, position, _) => @stacks[index].slots[position].last_save = at
     :entry(slot, _) => @tables[slot.index].notes.value_at(slot.note_position) = at
-    :discarded(index, _) => @tables[index].discard_last_save = at
+    :mark(index, _) => @tables[index].mark_last_save = at
   }
 }
 
@@ -160,7 +169,7 @@ pub inline fn Slots.exchange(edit self, take content: Content<T, K>) -> Content<
       replaced = @tables[slot.index].exchange(slot.key, entry)
       :entry(slot, replaced)
     }
-    :discarded(index, value) => :discarded(index, replace(edit @tables[index].is_discarded, value))
+    :mark(index, value) => :mark(index, replace(edit @tables[index].is_discarded, value))
   }
 }
 
@@ -203,9 +212,9 @@ pub inline fn Slots.restore(edit self, take content: Content<T, K>, at: Int) {
       _ = @tables[slot.index].exchange(slot.key, entry)
       _ = @tables[slot.index].set_last_save_by_hash(slot.key, at)
     }
-    :discarded(index, value) => {
+    :mark(index, value) => {
       @tables[index].is_discarded = value
-      @tables[index].discard_last_save = at
+      @tables[index].mark_last_save = at
     }
   }
 }
@@ -220,11 +229,11 @@ pub fn Slots.add_table(edit self, id: Int) -> Size {
 
 // Drops all that a table holds, and leaves its index for a later one.
 pub fn Slots.free_table(edit self, index: Size) {
-  proved require @has_table(index)
+  proved require @keeps_table(index)
   claim never panics
   claim @has_only_lost_tables(old self) and @roster.size == old @roster.size - 1
   claim every other: Size {
-    @has_table(other) == (other != index and (old self).has_table(other))
+    @keeps_table(other) == (other != index and (old self).keeps_table(other))
   }
 
   @tables[index] = TableSlots { id: @tables[index].id }
@@ -246,7 +255,7 @@ pub fn Slots.truncate_tables(edit self, count: Size) {
   }
 }
 
-// Whether the table is discarded but not yet freed, and is at `first` or later in the roster.
+// Whether the table is discarded but kept, and is at `first` or later in the roster.
 pub fn Slots.is_discarded_from(self, index: Size, first: Size) -> Bool {
   @tables.get(index) is some(table)
     and table.is_discarded
@@ -271,12 +280,12 @@ pub spec fn Slots.covers(self, place: Place<K>) -> Bool {
     :cell(index) => index < @cells.size
     :counter(index) => index < @counters.size
     :item(index, _) => index < @stacks.size
-    :entry(index, _) | :discarded(index) => @has_table(index)
+    :entry(index, _) | :mark(index) => @keeps_table(index)
   }
 }
 
-// Whether there's a table at this index that hasn't been freed. It may have been discarded.
-pub spec fn Slots.has_table(self, index: Size) -> Bool {
+// Whether the table at this index is good, or is discarded but kept.
+pub spec fn Slots.keeps_table(self, index: Size) -> Bool {
   index < @tables.size and @roster.has(index)
 }
 
@@ -292,13 +301,13 @@ pub spec fn Slots.last_save(self, place: Place<K>) -> Int {
     :counter(index) => @counters[index].last_save
     :item(index, position) => @stacks[index].slots[position].last_save
     :entry(index, key) => @tables[index].notes.get(key) else unsaved
-    :discarded(index) => @tables[index].discard_last_save
+    :mark(index) => @tables[index].mark_last_save
   }
 }
 
 // Where a key's note is in its table's `notes`. Other slots have none, and nor does an unsaved key.
 pub spec fn Slots.note_position(self, place: Place<K>) -> Int {
-  if place is :entry(index, key) and @has_table(index) {
+  if place is :entry(index, key) and @keeps_table(index) {
     @tables[index].notes.position(key) else no_note
   } else {
     no_note
@@ -308,7 +317,7 @@ pub spec fn Slots.note_position(self, place: Place<K>) -> Int {
 // The two are keys of one table, and the note of the first is no later than the second's.
 pub spec fn Slots.is_noted_no_later(self, first: Place<K>, second: Place<K>) -> Bool {
   first is :entry(index, _)
-    and second.is_in_table(index)
+    and second.is_key_of(index)
     and @note_position(first) <= @note_position(second)
 }
 
@@ -356,7 +365,7 @@ pub spec fn Slots.content(self, place: Place<K>) -> Content<T, K>? {
     :counter(index) => :counter(index, @counters[index].value)
     :item(index, position) => :item(index, position, @stacks[index].item_at(position))
     :entry(index, key) => :entry(Box.of(TableKey { index, key }), @tables[index].entries.get(key))
-    :discarded(index) => :discarded(index, @tables[index].is_discarded)
+    :mark(index) => :mark(index, @tables[index].is_discarded)
   }
 }
 
@@ -367,8 +376,8 @@ pub spec fn StackSlots.item_at(self, position: Size) -> T? {
 // Everything that `older` has is still here, with the same id.
 pub spec fn Slots.extends(self, older: Slots<T, K>) -> Bool {
   @extends_all_but_tables(older) and @roster.starts_with(older.roster) and every index: Size {
-    if older.has_table(index) {
-      @has_table(index) and @tables[index].id == older.tables[index].id
+    if older.keeps_table(index) {
+      @keeps_table(index) and @tables[index].id == older.tables[index].id
     }
   }
 }
@@ -388,7 +397,7 @@ pub spec fn Slots.has_ids_of(self, other: Slots<T, K>) -> Bool {
     and @counters.size == other.counters.size
     and @stacks.size == other.stacks.size
     and @roster.size == other.roster.size
-    and (every index: Size { @has_table(index) == other.has_table(index) })
+    and (every index: Size { @keeps_table(index) == other.keeps_table(index) })
     and @extends(other)
 }
 
@@ -403,7 +412,7 @@ pub spec fn Slots.has_shape_of(self, other: Slots<T, K>) -> Bool {
 // No table will give out a rank that it had already given out in `older`.
 pub spec fn Slots.reuses_no_rank(self, older: Slots<T, K>) -> Bool {
   every index: Size {
-    if older.has_table(index) {
+    if older.keeps_table(index) {
       index < @tables.size and @tables[index].next_rank >= older.tables[index].next_rank
     }
   }
@@ -430,7 +439,7 @@ pub spec fn Slots.is_packed(self) -> Bool {
 
 pub spec fn Slots.is_ranked(self) -> Bool {
   every index: Size {
-    if @has_table(index) { @tables[index].is_ranked() }
+    if @keeps_table(index) { @tables[index].is_ranked() }
   }
 }
 
@@ -459,7 +468,7 @@ pub spec fn Slots.equals_but_for_tables(self, other: Slots<T, K>) -> Bool {
     and @stacks.size == other.stacks.size
     and @extends_all_but_tables(other)
     and (every place: Place<K> {
-      place is :entry(_, _) | :discarded(_) or identical(@content(place), other.content(place))
+      place is :entry(_, _) | :mark(_) or identical(@content(place), other.content(place))
     })
     and (every i, stack in other.stacks { @stacks[i].size == stack.size })
 }
@@ -467,8 +476,8 @@ pub spec fn Slots.equals_but_for_tables(self, other: Slots<T, K>) -> Bool {
 // Each table that's here was in `before`, with the same id.
 pub spec fn Slots.gains_no_table(self, before: Slots<T, K>) -> Bool {
   every index: Size {
-    if @has_table(index) {
-      before.has_table(index) and @tables[index].id == before.tables[index].id
+    if @keeps_table(index) {
+      before.keeps_table(index) and @tables[index].id == before.tables[index].id
     }
   }
 }
@@ -478,7 +487,7 @@ pub spec fn Slots.is_pruned_from(self, before: Slots<T, K>) -> Bool {
   @equals_but_for_tables(before)
     and @gains_no_table(before)
     and (every index: Size {
-      if before.has_table(index) { @has_table(index) or before.tables[index].is_discarded }
+      if before.keeps_table(index) { @keeps_table(index) or before.tables[index].is_discarded }
     })
     and every place: Place<K> {
       if @covers(place) { identical(@content(place), before.content(place)) }
@@ -489,13 +498,13 @@ pub spec fn Slots.is_pruned_from(self, before: Slots<T, K>) -> Bool {
 pub spec fn Slots.has_only_discarded(self, before: Slots<T, K>, index: Size) -> Bool {
   @equals_but_for_tables(before)
     and @gains_no_table(before)
-    and (if @has_table(index) { @tables[index].is_discarded })
+    and (if @keeps_table(index) { @tables[index].is_discarded })
     and (every other: Size {
-      other == index or @has_table(other) == before.has_table(other)
+      other == index or @keeps_table(other) == before.keeps_table(other)
     })
     and every place: Place<K> {
-      place.is_in_table(index)
-        or place == :discarded(index)
+      place.is_key_of(index)
+        or place == :mark(index)
         or identical(@content(place), before.content(place))
     }
 }
@@ -506,8 +515,8 @@ pub spec fn Slots.has_only_lost_tables(self, before: Slots<T, K>) -> Bool {
     and @tables.size == before.tables.size
     and @roster.capacity() == before.roster.capacity()
     and every index: Size {
-      if @has_table(index) {
-        before.has_table(index) and identical(@tables[index], before.tables[index])
+      if @keeps_table(index) {
+        before.keeps_table(index) and identical(@tables[index], before.tables[index])
       }
     }
 }
@@ -519,14 +528,14 @@ pub spec fn Slots.differs_only_from(self, other: Slots<T, K>, index: Int, start:
   }) and every i, stack in other.stacks { i == index or @stacks.get(i)?.size == stack.size }
 }
 
-// The two are the same, except in the table at `index`.
+// The two are the same, except in the keys of the table at `index`.
 pub spec fn Slots.differs_only_in(self, other: Slots<T, K>, index: Int) -> Bool {
   (every place: Place<K> {
-    place.is_in_table(index) or identical(@content(place), other.content(place))
+    place.is_key_of(index) or identical(@content(place), other.content(place))
   }) and identical(@stacks, other.stacks)
 }
 
-pub spec fn Place.is_in_table(self, index: Int) -> Bool {
+pub spec fn Place.is_key_of(self, index: Int) -> Bool {
   self is :entry(table, _) and table == index
 }
 
@@ -565,7 +574,7 @@ pub proof fn ranks_follow_entries<T: Owned, K: Key + Owned + Copy>(
   claim now.is_ranked()
 
   prove every index: Size {
-    if now.has_table(index) { now.tables[index].is_ranked() }
+    if now.keeps_table(index) { now.tables[index].is_ranked() }
   } by {
     prove every key: K {
       identical(now.tables[index].entries.get(key), before.tables[index].entries.get(key))
@@ -611,10 +620,10 @@ pub proof fn pruning_adds_up<T: Owned, K: Key + Owned + Copy>(
   claim last.is_pruned_from(first)
 
   prove every index: Size {
-    if middle.has_table(index) {
+    if middle.keeps_table(index) {
       middle.tables[index].is_discarded == first.tables[index].is_discarded
     }
   } by {
-    prove identical(middle.content(:discarded(index)), first.content(:discarded(index)))
+    prove identical(middle.content(:mark(index)), first.content(:mark(index)))
   }
 }

@@ -28,9 +28,9 @@ pub data TableSlots<T: Owned, K: Key + Owned + Copy> {
   notes: Map<K, Note> = Map(),
   most_notes: Size = 0,  // The largest that `notes` has been since it last gave back its room.
   next_rank: Int = 0,
-  // This is a slot too. A discarded table keeps its entries in place, for a rollback to bring back.
+  // The table's mark, which is one more slot. slots.stet explains a table's states.
   is_discarded: Bool = false,
-  discard_last_save: Int = unsaved,
+  mark_last_save: Int = unsaved,
 }
 
 pub fn TableSlots.last_save_by_hash(self, key: K) -> Int { @notes.get(key) else unsaved }

@@ -139,7 +139,7 @@ pub fn Trail.pop<T: Owned + Copy, K>(edit self, index: Size) -> T? {
 }
 
 pub fn Trail.put(edit self, index: Size, take key: K, take value: T) {
-  proved require @is_valid() and @slots.has_table(index)
+  proved require @is_valid() and @slots.keeps_table(index)
   claim @is_valid() and @saves_just(old self, :entry(index, old key))
 
   rank = @slots.tables[index].rank_for(key)
@@ -152,7 +152,7 @@ pub fn Trail.update_key<T: Owned + Copy, K, E>(
   key: K,
   change: fn(edit T) fails E,
 ) fails E {
-  proved require @is_valid() and @slots.has_table(index)
+  proved require @is_valid() and @slots.keeps_table(index)
   claim @is_valid() and @saves_just(old self, :entry(index, key))
 
   if @needs_save(@slots.tables[index].last_save_by_hash(key)) {
@@ -163,7 +163,7 @@ pub fn Trail.update_key<T: Owned + Copy, K, E>(
 }
 
 pub fn Trail.remove(edit self, index: Size, take key: K) {
-  proved require @is_valid() and @slots.has_table(index) and @slots.tables[index].entries.has(key)
+  proved require @is_valid() and @slots.keeps_table(index) and @slots.tables[index].entries.has(key)
   claim @is_valid() and @saves_just(old self, :entry(index, old key))
   claim @slots.tables[index].entries.size == old @slots.tables[index].entries.size - 1
 
@@ -171,7 +171,7 @@ pub fn Trail.remove(edit self, index: Size, take key: K) {
 }
 
 pub fn Trail.clear(edit self, index: Size) {
-  proved require @is_valid() and @slots.has_table(index)
+  proved require @is_valid() and @slots.keeps_table(index)
   claim never panics
   claim terminates
   claim @is_valid() and @slots.has_ids_of(old @slots) and identical(@levels, old @levels)
@@ -192,22 +192,18 @@ pub fn Trail.clear(edit self, index: Size) {
   }
 }
 
-// A table that a rollback could bring back is only marked, and a later commit may free it.
+// A table that no open level had is freed at once. Any other is only marked as discarded, since a
+// rollback could bring it back, and a later commit may free it.
 pub fn Trail.discard_table(edit self, index: Size) {
-  proved require @is_valid() and @slots.has_table(index)
+  proved require @is_valid() and @slots.keeps_table(index)
   claim never panics
   claim terminates
   claim @is_valid() and identical(@levels, old @levels)
-  claim @slots.has_table(index) == (old self).has_level_with(index)
+  claim @slots.keeps_table(index) == (old self).has_level_with(index)
   claim @slots.has_only_discarded(old @slots, index) and @saves.size <= old @saves.size + 1
-  claim every place: Place<K> {
-    place == :discarded(index) or @gains_no_save(old self, place)
-  }
+  claim every place: Place<K> { place == :mark(index) or @gains_no_save(old self, place) }
 
-  @write(:discarded(index, true))
-  spec marked = @slots
-  if @is_new_table(index) { @free_table(index) }
-  prove identical(marked.content(:discarded(index)), some(Content<T, K>.discarded(index, true)))
+  if @is_new_table(index) { @free_table(index) } else { @write(:mark(index, true)) }
 }
 
 // Whether the table was made after every open level was opened, so that no rollback needs it.
@@ -220,12 +216,14 @@ fn Trail.tables_before(self, depth: Int) -> Size { @levels.get(depth - 1)?.table
 
 // Frees a table that no rollback needs, along with its saves.
 fn Trail.free_table(edit self, index: Size) {
-  proved require @is_valid() and @can_free(index)
+  proved require @is_valid() and @slots.keeps_table(index) and @is_new_table(index)
   claim never panics
   claim terminates
-  claim @is_valid() and identical(@levels, old @levels) and @slots.is_pruned_from(old @slots)
+  claim @is_valid() and identical(@levels, old @levels)
+  claim @slots.has_only_discarded(old @slots, index)
+  claim if (old self).can_free(index) { @slots.is_pruned_from(old @slots) }
   claim every other: Size {
-    @slots.has_table(other) == (other != index and (old @slots).has_table(other))
+    @slots.keeps_table(other) == (other != index and (old @slots).keeps_table(other))
   }
 
   claim every other: Size {
@@ -243,12 +241,12 @@ fn Trail.free_table(edit self, index: Size) {
 }
 
 fn Trail.drop_saves_of(edit self, index: Size) {
-  proved require @is_valid() and @slots.has_table(index)
-  proved require every level in @levels { not level.snapshot.has_table(index) }
+  proved require @is_valid() and @slots.keeps_table(index)
+  proved require every level in @levels { not level.snapshot.keeps_table(index) }
   claim never panics
   claim terminates
   claim @is_valid() and @has_only_dropped_saves(old self)
-  claim @slots.last_save(:discarded(index)) == unsaved
+  claim @slots.last_save(:mark(index)) == unsaved
   claim every key: K { @slots.last_save(:entry(index, key)) == unsaved }
 
   while @slots.tables[index].notes.size > 0 {
@@ -261,9 +259,9 @@ fn Trail.drop_saves_of(edit self, index: Size) {
     @drop_save_of_new(at)
   }
 
-  discard_last_save = @slots.tables[index].discard_last_save
-  prove @slots.last_save(:discarded(index)) == discard_last_save
-  if discard_last_save != unsaved { @drop_save_of_new(discard_last_save) }
+  mark_last_save = @slots.tables[index].mark_last_save
+  prove @slots.last_save(:mark(index)) == mark_last_save
+  if mark_last_save != unsaved { @drop_save_of_new(mark_last_save) }
 }
 
 // Drops the save of a slot that no open level had, which is the only save of that slot.
@@ -404,10 +402,10 @@ fn Trail.tables_kept_for_innermost(self) -> List<Size> {
   if @saves.size - inner.start < inner.table_count - first {
     for at in inner.start..@saves.size {
       invariant every index in found {
-        @slots.is_discarded_from(index, first) and @slots.last_save(:discarded(index)) < at
+        @slots.is_discarded_from(index, first) and @slots.last_save(:mark(index)) < at
       }
 
-      if @saves[at].content is :discarded(index, _) and @slots.is_discarded_from(index, first) {
+      if @saves[at].content is :mark(index, _) and @slots.is_discarded_from(index, first) {
         found.push(index)
       }
     }
@@ -626,7 +624,7 @@ spec fn Trail.is_merging(self, before: Trail<T, K>) -> Bool {
 
 // The table at this index was made before some open level.
 pub spec fn Trail.has_level_with(self, index: Size) -> Bool {
-  any level in @levels { level.snapshot.has_table(index) }
+  any level in @levels { level.snapshot.keeps_table(index) }
 }
 
 // The table has been discarded, and no open level had it.
