@@ -158,10 +158,16 @@ pub fn Store.commit(edit self, checkpoint: Checkpoint) fails ClosedCheckpoint {
 
   if not @is_open(checkpoint) { fail ClosedCheckpoint {} }
   while @depth() > checkpoint.index {
-    // Each pass closes one level, and changes no slot but to free discarded tables.
+    // Each pass closes one level.
     invariant checkpoint.index <= @depth() <= (old self).depth()
+
+    // The levels that are left are as they were.
     invariant identical(@trail.levels, (old @trail.levels)[..@depth()])
+
+    // No slot changes, though discarded tables may be freed.
     invariant @trail.is_valid() and @trail.slots.is_pruned_from(old @trail.slots)
+
+    // Saves are only dropped.
     invariant @trail_size() <= (old self).trail_size() and @trail.gains_no_saves(old @trail)
 
     spec before = @trail.slots
