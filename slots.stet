@@ -98,27 +98,27 @@ pub inline fn Slots.last_save_by_hash(self, content: Content<T, K>) -> Int {
   }
 }
 
-// This also tells a key's content where its note is, for the `_by_note` calls.
-pub inline fn Slots.set_last_save_by_hash(edit self, edit content: Content<T, K>, at: Int) {
-  spec place = (old content).place()
+// Returns the position of the key's note, if there is one. The `_by_note` calls need that.
+pub inline fn Slots.set_last_save_by_hash(edit self, content: Content<T, K>, at: Int) -> Int {
+  spec place = content.place()
 
   proved require @covers(content.place())
-  claim @has_only_set_last_save(old self, place, at)
-  claim content.place() == place and content.note_position() == @note_position(place)
-  claim identical(content.place_and_value(), (old content).place_and_value())
+  claim @has_only_set_last_save(old self, place, at) and result == @note_position(place)
   claim if (old self).last_save(place) == unsaved and at != unsaved {
     every other: Place<K> {
       if (old self).last_save(other) != unsaved { not @is_noted_no_later(place, other) }
     }
   }
 
-  match edit content {
+  match content {
     :cell(index, _) => @cells[index].last_save = at
     :counter(index, _) => @counters[index].last_save = at
     :item(index, position, _) => @stacks[index].slots[position].last_save = at
-    :entry(slot, _) => slot.note_position = @tables[slot.index].set_last_save_by_hash(slot.key, at)
+    :entry(slot, _) => return @tables[slot.index].set_last_save_by_hash(slot.key, at)
     :mark(index, _) => @tables[index].mark_last_save = at
   }
+
+  no_note
 }
 
 pub inline fn Slots.last_save_by_note(self, saved: Content<T, K>) -> Int {
@@ -136,12 +136,10 @@ pub inline fn Slots.set_last_save_by_note(edit self, saved: Content<T, K>, at: S
   proved require @has(saved.place()) and saved.note_position() == @note_position(saved.place())
   claim @has_only_set_last_save(old self, saved.place(), at)
 
-  match saved {
-    :cell(index, _) => @cells[index].last_save = at
-    :counter(index, _) => @counters[index].last_save = at
-    :item(index, position, _) => @stacks[index].slots[position].last_save = at
-    :entry(slot, _) => @tables[slot.index].notes.value_at(slot.note_position) = at
-    :mark(index, _) => @tables[index].mark_last_save = at
+  if saved is :entry(slot, _) {
+    @tables[slot.index].notes.value_at(slot.note_position) = at
+  } else {
+    _ = @set_last_save_by_hash(saved, at)  // It has no key to hash.
   }
 }
 

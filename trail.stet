@@ -296,7 +296,8 @@ inline fn Trail.write(edit self, take content: Content<T, K>) {
 
   previous = @slots.last_save_by_hash(content)
   if @needs_save(previous) {
-    @slots.set_last_save_by_hash(edit content, @saves.size)
+    note_position = @slots.set_last_save_by_hash(content, @saves.size)
+    if edit content is :entry(slot, _) { slot.note_position = note_position }
     @saves.push(Save { content: @slots.exchange(content), previous })
   } else {
     _ = @slots.exchange(content)
@@ -482,8 +483,8 @@ fn Trail.drop_save(edit self, at: Size) {
     identical(save, (old @saves)[if i == at { @saves.size } else { i }])
   }
 
-  var save = @saves.swap_remove(at)
-  @slots.set_last_save_by_hash(edit save.content, save.previous)
+  save = @saves.swap_remove(at)
+  _ = @slots.set_last_save_by_hash(save.content, save.previous)
   if at < @saves.size { @slots.set_last_save_by_note(@saves[at].content, at) }
 }
 
